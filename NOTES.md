@@ -1,0 +1,13 @@
+# Notes
+
+## Open questions
+- SPEC.md gives no console, so this project invents one, with a catalog of boards. The rules below hold for a board in that catalog. Should it have others, such as a register that's loaded a bit at a time?
+- "Few slow bus cycles" pulls against "a full byte comparison": to be sure that a small ROM is mirrored, every mirror has to be read. A dump reads them all, since a lost bank is worse than a slow run. Is that the right default?
+
+## Rules that must always hold
+1. My saved game is never disturbed. A probe is sent only if it's harmless under every scheme that remains.
+2. Two banks are called identical only if every one of their bytes was read and is the same.
+3. Every scheme that fits the evidence is reported, so my board's real scheme is never ruled out.
+4. A byte that came too late, or over a dirty data contact, never gets into my dump.
+5. Nothing is written to my cartridge until its contacts have passed their check.
+6. If part of my cartridge may not have been read, I'm told.
