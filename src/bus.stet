@@ -62,6 +62,27 @@ pub port Bus {
 
 pub data Write { address: u16, value: u8 }
 
+pub type AddressBit = Int where 0 <= it < 16
+pub type DataBit = Int where 0 <= it < 8
+pub type Pin = address(AddressBit) | data(DataBit)
+
+pub const pins: List<Pin> =
+  List.filled_by(16, bit => Pin.address(bit)) + List.filled_by(8, bit => Pin.data(bit))
+
+pub Pin is Shown {
+  fn text(self) -> Text {
+    match self {
+      :address(bit) => "A{bit}"
+      :data(bit) => "D{bit}"
+    }
+  }
+}
+
+pub Pin is FromText {
+  misfit = "must be a pin from A0 to A15, or from D0 to D7"
+  fn read(text: Str) -> Pin? { pins.first_where(pin => "{pin}" == text) }
+}
+
 test "a region holds its own addresses" (region: Region, offset: Offset) {
   expect region_of(region.address(offset)) == region
 }

@@ -1,0 +1,102 @@
+// The simulated cartridge. The prober only ever sees it through the Bus port.
+import random
+import /src/bus { Bus, Pin, Pull, Waits, Write }
+import /src/image { Image }
+import /src/scheme { Latches }
+
+// A dirty contact is open on this percentage of bus cycles, so one at 100 is dead.
+pub data Dirt { pin: Pin, percent: F64 } where 0.0 <= percent <= 100.0, "percent must be 0 to 100"
+
+pub data Condition {
+  rom_waits: Waits = 0,  // The fewest waits at which the chip is never late.
+  save_waits: Waits = 0,
+  dirt: List<Dirt> = [],
+  noise_seed: Int = 0,
+}
+
+// With one wait too few, a chip is late on this share of reads. With fewer, it always is.
+const marginal_miss_rate = 0.1
+
+// A cycle takes one tick, and one more for each wait. Writes and resets are always the slowest.
+pub data Meter { reads: Int = 0, writes: Int = 0, resets: Int = 0, ticks: Int = 0 }
+
+pub type Cartridge {
+  pub readonly image: Image,
+  pub readonly condition: Condition,
+  pub readonly latches: Latches = Latches {},
+  pub readonly meter: Meter = Meter {},
+  noise: random.Rng,
+}
+
+pub fn Cartridge.new(take image: Image, take condition: Condition = Condition {}) -> Cartridge {
+  Cartridge { image, noise: random.new(condition.noise_seed), condition }
+}
+
+// The contacts that are open during one cycle. The board takes an open pin for a 1.
+data OpenPins { address: u16 = 0, data: u8 = 0 }
+
+fn open_pins(dirt: [Dirt], edit noise: random.Rng) -> OpenPins {
+  claim if dirt.is_empty() { result == OpenPins {} }
+
+  var open = OpenPins {}
+  for spot in dirt {
+    if not noise.chance(spot.percent / 100.0) { continue }
+    match spot.pin {
+      :address(bit) => open.address |= u16(1) << bit
+      :data(bit) => open.data |= u8(1) << bit
+    }
+  }
+
+  open
+}
+
+fn late_bits(needed: Waits, waits: Waits, edit noise: random.Rng) -> u8 {
+  if waits >= needed { return 0 }
+  if waits < needed - 1 { return 0xff }
+  if noise.chance(marginal_miss_rate) { u8.wrap(noise.next()) } else { 0 }
+}
+
+pub Cartridge is Bus {
+  fn read(edit self, address: u16, waits: Waits, pull: Pull) -> u8 {
+    claim @image == old @image and @latches == old @latches
+
+    @meter.reads += 1
+    @meter.ticks += 1 + waits
+    open = open_pins(@condition.dirt, edit @noise)
+    seen = address | open.address
+    page = @image.scheme.page_at(@latches, bus.region_of(seen))
+      else return pull.applied_to(0, undriven: 0xff)
+
+    needed = if page is :save { @condition.save_waits } else { @condition.rom_waits }
+    late = late_bits(needed, waits, edit @noise)
+    pull.applied_to(@image.bytes(page)[seen % bus.page_size], undriven: late | open.data)
+  }
+
+  fn write(edit self, address: u16, value: u8) {
+    // Over clean contacts, the board does just what its scheme says.
+    claim if @condition.dirt.is_empty() {
+      @latches == @image.scheme.after(old @latches, Write { address, value })
+        and (@image == old @image
+          or @image.scheme.exposes_save(old @latches, bus.region_of(address)))
+    }
+
+    @meter.writes += 1
+    @meter.ticks += 1 + bus.slowest
+    open = open_pins(@condition.dirt, edit @noise)
+    seen = Write { address: address | open.address, value: value | open.data }
+    if @image.scheme.exposes_save(@latches, bus.region_of(seen.address)) {
+      edit save = @image.save else panic("only a scheme with a save exposes one")
+      save[seen.address % bus.page_size] = seen.value
+    }
+
+    @latches = @image.scheme.after(@latches, seen)
+  }
+
+  fn reset(edit self) {
+    claim @image == old @image and @latches == Latches {}
+
+    @meter.resets += 1
+    @meter.ticks += 1 + bus.slowest
+    @latches = Latches {}
+  }
+}
