@@ -1,0 +1,100 @@
+// Reads that confirm themselves, and the search for a speed at which they succeed.
+//
+// A bit that's late or cut off shows the level that it's pulled to. So each byte is read once with
+// each pull, and believed only if the two agree.
+import ./bus { Bus, Offset, Pull, Region, Waits }
+
+pub type Reading =
+  | byte(u8)
+  | silent       // No bit was driven.
+  | partial      // Some bits weren't driven.
+  | conflicting  // A bit was driven both ways, so the two reads reached different addresses.
+
+pub data Unsteady { address: u16 }
+
+pub fn interpret(pulled_up: u8, pulled_down: u8) -> Reading {
+  if pulled_up == pulled_down { return :byte(pulled_up) }
+  if (pulled_down & ~pulled_up) != 0 { return :conflicting }
+  if pulled_up == 0xff and pulled_down == 0 { :silent } else { :partial }
+}
+
+// Whichever bits each read misses, a byte that's believed is the one that's stored.
+pub proof fn missed_bits_never_pass(stored: u8, missed_up: u8, missed_down: u8) {
+  spec reading =
+    interpret(Pull.up.applied_to(stored, missed_up), Pull.down.applied_to(stored, missed_down))
+
+  claim if reading is :byte(byte) { byte == stored }
+  claim if missed_up == 0 and missed_down == 0 { reading == :byte(stored) }
+}
+
+pub fn read(address: u16, waits: Waits) -> Reading {
+  claim if result is :byte(byte) {
+    Bus.read(address, waits, :up) returned byte and Bus.read(address, waits, :down) returned byte
+  }
+
+  interpret(Bus.read(address, waits, :up), Bus.read(address, waits, :down))
+}
+
+// Every board answers here, and every address pin is already high, so an open one changes nothing.
+pub const top_address: u16 = 0xffff
+
+const speed_trials = 64
+
+// Returns the fewest waits at which a run of reads all succeed.
+pub fn find_speed() -> Waits {
+  for waits in 0..bus.slowest {
+    if is_reliable(waits) { return waits }
+  }
+
+  bus.slowest
+}
+
+fn is_reliable(waits: Waits) -> Bool {
+  for _ in 0..speed_trials {
+    if read(top_address, waits) is not :byte(_) { return false }
+  }
+
+  true
+}
+
+// Only the slowest read can tell a silent region from a slow chip.
+pub fn answers(region: Region) -> Bool {
+  match read(region.start, bus.slowest) {
+    :byte(_) => true
+    :silent => false
+    :partial | :conflicting => fail Unsteady { address: region.start }
+  }
+}
+
+spec fn was_confirmed(address: u16, byte: u8) -> Bool { read(address) returned :byte(byte) }
+
+// Reads from a region that answers. Its chip may be slower than the one that was timed, so each
+// miss adds a wait for the rest of the call.
+pub fn read_bytes(region: Region, offsets: [Offset], fastest: Waits) -> List<u8> {
+  claim if succeeds { result.size == offsets.size }
+  claim if succeeds {
+    every i, offset in offsets { was_confirmed(region.address(offset), result[i]) }
+  }
+
+  var bytes = List<u8>(), waits = fastest
+  while bytes.size < offsets.size {
+    invariant bytes.size <= offsets.size
+    invariant every i, byte in bytes { was_confirmed(region.address(offsets[i]), byte) }
+
+    address = region.address(offsets[bytes.size])
+    match read(address, waits) {
+      :byte(byte) => bytes.push(byte)
+      :silent | :partial if waits < bus.slowest => waits += 1
+      else => fail Unsteady { address }
+    }
+  }
+
+  bytes
+}
+
+pub const every_offset: List<Offset> = List.filled_by(bus.page_size, offset => Offset(offset))
+
+// Every offset once, starting with the last. The odd stride is near the page's golden section, so
+// the first few are spread evenly and don't all land in one run of padding.
+pub const scattered_offsets: List<Offset> =
+  List.filled_by(bus.page_size, i => Offset((bus.page_size - 1 + i * 5063) % bus.page_size))

@@ -1,0 +1,34 @@
+import ./boards
+import ./sim/cartridge { Cartridge, Condition, Dirt }
+import ./sim/mystery { random_image }
+
+expect scattered_offsets.sorted() == every_offset
+
+test "finds the ROM's speed, and isn't fooled by one that mostly works" {
+  condition = Condition { rom_waits: each(0..8), noise_seed: each(0..10) }
+  with Bus = Cartridge(random_image(boards.plain), condition) {
+    expect find_speed() == condition.rom_waits
+  }
+}
+
+test "reads that start too fast slow down, and waste two cycles for each wait" {
+  var cartridge = Cartridge(random_image(boards.plain), Condition { rom_waits: 5 })
+  bytes = with Bus = edit cartridge { read_bytes(:x8000, every_offset, 0) }
+  expect bytes == cartridge.image.banks[0]
+  expect cartridge.meter.reads == 2 * 8192 + 2 * 5
+}
+
+test "a slow bank of FF or 00 isn't taken for silence" {
+  var image = random_image(boards.plain)
+  image.banks[0].fill(each(0, 0xff))
+  with Bus = Cartridge(image, Condition { rom_waits: 7 }) {
+    expect answers(:x8000) and not answers(:x6000)
+  }
+}
+
+test "a contact that drops out stops the read" {
+  dirt = Dirt { pin: each(:data(3), :address(2)), percent: 1.0 }
+  with Bus = Cartridge(random_image(boards.plain), Condition { dirt: [dirt] }) {
+    expect read_bytes(:x8000, every_offset, 0) fails Unsteady { .. }
+  }
+}
