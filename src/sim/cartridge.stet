@@ -2,6 +2,7 @@
 import random
 import /src/bus { Bus, Pin, Pull, Waits, Write }
 import /src/image { Image }
+import /src/probe
 import /src/scheme { Latches }
 
 // A dirty contact is open on this percentage of bus cycles, so one at 100 is dead.
@@ -98,5 +99,21 @@ pub Cartridge is Bus {
     @meter.resets += 1
     @meter.ticks += 1 + bus.slowest
     @latches = Latches {}
+  }
+}
+
+// Ties the prober's idea of a harmless probe to the bytes in the cartridge, by playing the cycles
+// that `Probe.send` makes. It's here only for its claim.
+pub fn harmless_probe_changes_nothing(edit cartridge: Cartridge, writes: [Write]) {
+  proved require cartridge.condition.dirt.is_empty()
+  proved require probe.spares_save(cartridge.image.scheme, writes)
+  claim cartridge.image == old cartridge.image
+
+  cartridge.reset()
+  for i, write in writes {
+    invariant cartridge.image == old cartridge.image
+    invariant cartridge.latches == probe.latches_after(cartridge.image.scheme, writes[..i])
+
+    cartridge.write(write.address, write.value)
   }
 }
