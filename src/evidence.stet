@@ -1,0 +1,114 @@
+// Everything that's been seen of the cartridge, and the schemes that could still explain it.
+import ./bus { Offset, PageBytes, Region }
+import ./content { Content }
+import ./image { Image }
+import ./probe { Probe }
+import ./reader
+import ./scheme { Page, Scheme, catalog }
+
+// What a region showed after a probe.
+pub data Sighting { probe: Probe, region: Region, content: Content }
+
+pub fn Sighting.page(self, scheme: Scheme) -> Page? { @probe.page_at(scheme, @region) }
+
+// Nothing is assumed about what the chips hold. So a scheme is wrong only if it expects silence in
+// the wrong places, or says that two different things were the same page.
+pub spec fn fits(scheme: Scheme, sightings: [Sighting]) -> Bool {
+  every a in sightings {
+    (a.page(scheme) is none) == (a.content is :silent) and every b in sightings {
+      if a.page(scheme) == b.page(scheme) { not content.conflict(a.content, b.content) }
+    }
+  }
+}
+
+spec fn is_true_of(sighting: Sighting, image: Image) -> Bool {
+  match sighting.page(image.scheme) {
+    none => sighting.content is :silent
+    some(page) => content.is_part_of(sighting.content, image.bytes(page))
+  }
+}
+
+pub proof fn the_real_scheme_fits(image: Image, sightings: [Sighting]) {
+  require every sighting in sightings { is_true_of(sighting, image) }
+  claim fits(image.scheme, sightings)
+}
+
+const first_fingerprint_size = 16
+
+pub type Evidence {
+  pub readonly sightings: List<Sighting>,
+  pub readonly remaining: List<Scheme>,  // Simplest first.
+  pub readonly fingerprint_offsets: List<Offset>,
+}
+  claim every scheme: Scheme {
+    @remaining.has(scheme) == (catalog.has(scheme) and fits(scheme, @sightings))
+  }
+
+pub fn Evidence.new() -> Evidence {
+  Evidence {
+    sightings: [],
+    remaining: catalog,
+    fingerprint_offsets: reader.scattered_offsets[..first_fingerprint_size],
+  }
+}
+
+pub fn Evidence.record(edit self, sighting: Sighting) {
+  claim @sightings == old @sightings + [sighting]
+
+  // Samples that give two bytes for one offset conflict with themselves, so this comes first.
+  @sightings.push(sighting)
+  rivals = @sightings.filter(other => content.conflict(other.content, sighting.content))
+  prove every other in @sightings {
+    content.conflict(other.content, sighting.content)
+      == content.conflict(sighting.content, other.content)
+  }
+
+  @remaining.retain(scheme => explains(scheme, sighting, rivals))
+  for rival in rivals {
+    if rival.content is :whole(these) and sighting.content is :whole(those) {
+      content.sharpen(edit @fingerprint_offsets, these, those)
+    }
+  }
+}
+
+fn explains(scheme: Scheme, sighting: Sighting, rivals: [Sighting]) -> Bool {
+  page = sighting.page(scheme)
+  (page is none) == (sighting.content is :silent)
+    and rivals.all(rival => rival.page(scheme) != page)
+}
+
+pub spec fn was_read_whole(
+  sightings: [Sighting],
+  scheme: Scheme,
+  page: Page,
+  bytes: PageBytes,
+) -> Bool {
+  any sighting in sightings {
+    sighting.page(scheme) == page and sighting.content == :whole(bytes)
+  }
+}
+
+pub fn Evidence.whole_page(self, scheme: Scheme, page: Page) -> read PageBytes? {
+  claim if result is some(bytes) { was_read_whole(@sightings, scheme, page, bytes) }
+
+  for sighting in @sightings {
+    if sighting.content is :whole(bytes) and sighting.page(scheme) == page { return bytes }
+  }
+
+  none
+}
+
+// Returns what the chips hold under this scheme, or none until all of it has been read. No page is
+// ever filled in from another that has the same fingerprint.
+pub fn Evidence.image(self, scheme: Scheme) -> Image? {
+  claim if result is some(image) {
+    image.scheme == scheme and every bank, bytes in image.banks {
+      was_read_whole(@sightings, scheme, :bank(bank), bytes)
+    }
+  }
+
+  var banks = List<PageBytes>()
+  for bank in 0..scheme.banks { banks.push(try @whole_page(scheme, :bank(bank))) }
+  if scheme.save is none { return Image { scheme, banks, save: none } }
+  Image { scheme, banks, save: try @whole_page(scheme, :save) }
+}
