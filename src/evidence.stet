@@ -54,6 +54,7 @@ pub fn Evidence.new() -> Evidence {
 
 pub fn Evidence.record(edit self, sighting: Sighting) {
   claim @sightings == old @sightings + [sighting]
+  claim every scheme in @remaining { (old @remaining).has(scheme) }
 
   // Samples that give two bytes for one offset conflict with themselves, so this comes first.
   @sightings.push(sighting)
@@ -111,4 +112,22 @@ pub fn Evidence.image(self, scheme: Scheme) -> Image? {
   for bank in 0..scheme.banks { banks.push(try @whole_page(scheme, :bank(bank))) }
   if scheme.save is none { return Image { scheme, banks, save: none } }
   Image { scheme, banks, save: try @whole_page(scheme, :save) }
+}
+
+pub fn Evidence.unread_pages(self, scheme: Scheme) -> List<Page> {
+  claim every page: Page {
+    result.has(page)
+      == (scheme.pages().has(page) and not any sighting in @sightings {
+        sighting.content is :whole(_) and sighting.page(scheme) == page
+      })
+  }
+
+  var unread = scheme.pages()
+  for sighting in @sightings {
+    if sighting.content is :whole(_) and sighting.page(scheme) is some(read_page) {
+      unread.retain(page => page != read_page)
+    }
+  }
+
+  unread
 }

@@ -16,6 +16,10 @@ pub spec fn spares_save(scheme: Scheme, writes: [Write]) -> Bool {
   }
 }
 
+pub spec fn is_harmless_under_all(probe: Probe, schemes: [Scheme]) -> Bool {
+  every scheme in schemes { spares_save(scheme, probe.writes) }
+}
+
 // Returns the page that a region shows after this probe, if the board has this scheme.
 pub fn Probe.page_at(self, scheme: Scheme, region: Region) -> Page? {
   claim result == scheme.page_at(latches_after(scheme, @writes), region)
@@ -31,7 +35,7 @@ pub fn Probe.page_at(self, scheme: Scheme, region: Region) -> Page? {
 }
 
 pub fn Probe.is_harmless(self, schemes: [Scheme]) -> Bool {
-  claim result == every scheme in schemes { spares_save(scheme, @writes) }
+  claim result == is_harmless_under_all(self, schemes)
 
   schemes.all(scheme => @is_harmless_under(scheme))
 }

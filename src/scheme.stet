@@ -57,7 +57,7 @@ pub data Save { at: Region, gate: Gate }
   where is_save_site(at, gate),
     "a save is at 2000-3FFF, 4000-5FFF or 6000-7FFF, or at 8000-9FFF with the gate register_bit"
 
-pub const save_regions: List<Region> = [bus.window, :x2000, :x4000, :x6000]
+pub const save_regions: [Region; 4] = [bus.window, :x2000, :x4000, :x6000]
 
 fn is_save_site(at: Region, gate: Gate) -> Bool {
   save_regions.has(at) and (at != bus.window or gate == :register_bit)

@@ -4,19 +4,19 @@ import ./probe { Probe }
 import ./scheme { Scheme, Source }
 
 // A byte to offer to whatever listens in a region. One write can offer a byte on each source.
-pub data Setting { region: Region, source: Source, byte: u8 }
+pub data Setting { region: Region, sources: List<Source>, byte: u8 }
 
 // Starts from the setting that scores best alone, and adds each other one that raises the score.
 // Returns none if no harmless probe that it tried scores above 0.
 pub fn best_probe(settings: [Setting], schemes: [Scheme], score: fn(Probe) -> Int) -> Probe? {
-  claim if result is some(found) { found.is_harmless(schemes) }
+  claim if result is some(found) { probe.is_harmless_under_all(found, schemes) }
 
   var ranked = settings.map(setting => (score(with_setting(Probe {}, setting)), setting))
   ranked.sort_by(((alone, _)) => -alone)
 
   var best = Probe {}, best_score = 0
   for (_, setting) in ranked {
-    invariant best_score == 0 or best.is_harmless(schemes)
+    invariant best_score == 0 or probe.is_harmless_under_all(best, schemes)
 
     trial = with_setting(best, setting)
     trial_score = score(trial)
@@ -32,14 +32,16 @@ pub fn best_probe(settings: [Setting], schemes: [Scheme], score: fn(Probe) -> In
 fn with_setting(base: Probe, setting: Setting) -> Probe {
   var write = base.writes.first_where(other => bus.region_of(other.address) == setting.region)
     else Write { address: setting.region.start, value: 0 }
-  match setting.source {
-    :data_pins => write.value = setting.byte
-    :address_pins => write.address = setting.region.address(setting.byte)
+  for source in setting.sources {
+    match source {
+      :data_pins => write.value = setting.byte
+      :address_pins => write.address = setting.region.address(setting.byte)
+    }
   }
 
   var writes = base.writes.filter(other => bus.region_of(other.address) != setting.region)
   writes.push(write)
-  writes.sort_by(other => turn(bus.region_of(other.address)))
+  writes.sort_by(other => (turn(bus.region_of(other.address)), other.address))
   Probe { writes }
 }
 

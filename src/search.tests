@@ -1,7 +1,7 @@
 import ./boards
 import ./scheme { Save }
 
-fn on_data(region: Region, byte: u8) -> Setting { Setting { region, source: :data_pins, byte } }
+fn on_data(region: Region, byte: u8) -> Setting { Setting { region, sources: [:data_pins], byte } }
 
 fn total(probe: Probe) -> Int {
   probe.writes.sum(write => Int(write.value) + write.address % 256)
@@ -11,7 +11,7 @@ test "settings for one region share a write, and the key comes last" {
   settings = [
     on_data(:x0000, 0x0a),
     on_data(:x6000, 1),
-    Setting { region: :x6000, source: :address_pins, byte: 2 },
+    Setting { region: :x6000, sources: [:address_pins], byte: 2 },
   ]
   expect best_probe(settings, [boards.keyed], total)?.writes
     == [Write { address: 0x6002, value: 1 }, Write { address: 0x0000, value: 0x0a }]

@@ -1,0 +1,83 @@
+// Runs a whole dump. All that it knows of the cartridge comes through the Bus port.
+import ./bus { Bus, Region, Waits }
+import ./contacts
+import ./content { Content, Sample }
+import ./evidence { Evidence, Sighting }
+import ./image { Image }
+import ./planner { Step }
+import ./probe { Probe }
+import ./reader
+
+// `image` follows the simplest scheme that fits, and holds every page that was read in full.
+pub data Dump { waits: Waits, evidence: Evidence, image: Image }
+
+pub data NoSchemeFits {}
+
+type Depth = fingerprint | whole
+
+pub fn dump() -> Dump {
+  claim never uses Bus.write except [carry_out]
+  claim before carry_out { contacts.check returned _ }
+
+  contacts.check()
+  waits = reader.find_speed()
+
+  // What's in view is read before any write, which also gives the contacts a far longer trial.
+  var evidence = Evidence()
+  carry_out(Step { probe: Probe {}, regions: Region.all }, :whole, waits, edit evidence)
+
+  loop {
+    invariant evidence.remaining.size > 0
+
+    // A fingerprint costs a few dozen cycles and a page costs 16,384, so fingerprints go first.
+    while planner.separating_step(evidence) is some(trial) {
+      invariant evidence.remaining.size > 0
+
+      carry_out(trial, :fingerprint, waits, edit evidence)
+    }
+
+    step = planner.reading_step(evidence, evidence.remaining) else break
+
+    // The probe is sent twice, so that a write that was garbled once shows up as a conflict.
+    carry_out(step, :fingerprint, waits, edit evidence)
+    carry_out(step, :whole, waits, edit evidence)
+  }
+
+  // A page is out of reach only behind a register that was never written, and then the same board
+  // with no register fits too.
+  image = evidence.image(evidence.remaining[0]) else panic("the simplest scheme is within reach")
+  Dump { waits, evidence, image }
+}
+
+// With no scheme left, every probe would pass for harmless.
+spec fn is_safe(sent: Probe, evidence: Evidence) -> Bool {
+  evidence.remaining.size > 0 and probe.is_harmless_under_all(sent, evidence.remaining)
+}
+
+fn carry_out(step: Step, depth: Depth, waits: Waits, edit evidence: Evidence) {
+  proved require is_safe(step.probe, evidence)
+  claim before Probe.send(sent) { sent == step.probe }
+  claim never uses Bus.write except [Probe.send]
+  claim if succeeds { is_safe(step.probe, evidence) }
+
+  step.probe.send()
+  for region in step.regions {
+    invariant probe.is_harmless_under_all(step.probe, evidence.remaining)
+
+    content = look(region, depth, waits, evidence.fingerprint_offsets)
+    evidence.record(Sighting { probe: copy step.probe, region, content })
+  }
+
+  if evidence.remaining.is_empty() { fail NoSchemeFits {} }
+}
+
+fn look(region: Region, depth: Depth, waits: Waits, offsets: [bus.Offset]) -> Content {
+  if not reader.answers(region) { return :silent }
+  match depth {
+    :whole => :whole(reader.read_bytes(region, reader.every_offset, waits))
+    :fingerprint => {
+      bytes = reader.read_bytes(region, offsets, waits)
+      :sampled(List.filled_by(offsets.size, i => Sample { offset: offsets[i], byte: bytes[i] }))
+    }
+  }
+}

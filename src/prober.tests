@@ -1,0 +1,89 @@
+import ./boards
+import ./scheme { Register, Save, Scheme }
+import ./sim/cartridge { Cartridge, Condition, Dirt, Meter }
+import ./sim/mystery { random_image }
+
+// Dumps a cartridge, and checks what has to be true of every dump.
+fn dump_of(image: Image, condition: Condition = Condition {}) -> (Dump, Meter) {
+  var cartridge = Cartridge(image, condition)
+  found = with Bus = edit cartridge { dump() }
+  expect cartridge.image == image
+  expect found.evidence.remaining.has(image.scheme)
+  if not is_out_of_reach(image.scheme) { expect found.evidence.image(image.scheme) == image }
+  (found, cartridge.meter)
+}
+
+// Every write to this board's register also lands on its save.
+fn is_out_of_reach(scheme: Scheme) -> Bool {
+  scheme.save is some(save)
+    and save.gate == :always_open
+    and scheme.register?.at.first == save.at.start
+}
+
+const mirrored = Register { ..boards.by_data, past_end: :mirrored }
+
+test "any board is identified and read, and keeps its save" (
+  scheme: Scheme,
+  rom_waits: Waits,
+  save_waits: Waits,
+  seed: Int,
+) {
+  set_time_limit(120s)
+  image = random_image(scheme, seed)
+  (found, _) = dump_of(image, Condition { rom_waits, save_waits, noise_seed: seed })
+  expect found.waits == rom_waits
+  if not is_out_of_reach(scheme) { expect found.image == image }
+}
+
+test "a register that shares the save's addresses is left alone" {
+  scheme = Scheme { ..boards.keyed, save: Save { at: :x2000, gate: :always_open } }
+  image = random_image(scheme)
+  (found, _) = dump_of(image)
+  expect found.image.banks == [image.banks[0], image.banks[3]] and found.image.save == image.save
+  expect found.evidence.unread_pages(scheme) == [:bank(1), :bank(2)]
+}
+
+test "a second half that differs by one bit isn't taken for a mirror" {
+  var image = random_image(Scheme { banks: 32, fixed_bank: :first, register: mirrored, save: none })
+  for bank in 16..32 { image.banks[bank] = image.banks[bank - 16] }
+  image.banks[29][4321] ^= 1
+  expect dump_of(image).0.image == image
+}
+
+test "nothing is written over a dirty contact" {
+  dirt = Dirt { pin: bus.pins[each(0..24)], percent: 10.0 }
+  var cartridge = Cartridge(random_image(boards.keyed), Condition { dirt: [dirt] })
+  with Bus = edit cartridge { expect dump() fails contacts.Fault.suspect([dirt.pin]) }
+  expect cartridge.meter.writes == 0
+}
+
+// This board isn't in the catalog: it answers at C000 too.
+type Stranger { inner: Cartridge }
+
+Stranger is Bus {
+  fn read(edit self, address: u16, waits: Waits, pull: bus.Pull) -> u8 {
+    if bus.region_of(address) == :xc000 { return 0x42 }
+    with Bus = edit @inner { Bus.read(address, waits, pull) }
+  }
+
+  fn write(self, _address: u16, _value: u8) { panic("an unknown board was written to") }
+  fn reset(self) {}
+}
+
+test "a board that fits no scheme isn't probed" {
+  with Bus = (Stranger { inner: Cartridge(random_image(boards.keyed)) }) {
+    expect dump() fails NoSchemeFits {}
+  }
+}
+
+test "finding the scheme adds few cycles to those that read the pages" (scheme: Scheme) {
+  set_time_limit(120s)
+  (_, meter) = dump_of(random_image(scheme))
+
+  // Every mirror is read, and a fixed first bank is read in both of its places. A lone bank looks
+  // just like 32 copies behind a register, with one more as a save over the window.
+  is_lone = scheme.banks == 1
+  banks = if is_lone or scheme.register?.past_end == :mirrored { 32 } else { scheme.banks }
+  pages = banks + Int(scheme.fixed_bank == :first) + Int(is_lone or scheme.save is not none)
+  expect meter.reads + meter.writes + meter.resets < 2 * 8192 * pages + 9000
+}
