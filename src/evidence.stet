@@ -131,3 +131,8 @@ pub fn Evidence.unread_pages(self, scheme: Scheme) -> List<Page> {
 
   unread
 }
+
+// Whether all of the cartridge has been read, whichever of the remaining schemes is the real one.
+pub fn Evidence.is_complete(self) -> Bool {
+  @remaining.all(scheme => @unread_pages(scheme).is_empty())
+}

@@ -15,7 +15,10 @@ pub data NoSchemeFits {}
 
 type Depth = fingerprint | whole
 
-pub fn dump() -> Dump {
+// Whose pages are read in full. The simplest scheme's leave out the banks that look like mirrors.
+pub type Coverage = every_scheme | simplest_scheme
+
+pub fn dump(coverage: Coverage = :every_scheme) -> Dump {
   claim never uses Bus.write except [carry_out]
   claim before carry_out { contacts.check returned _ }
 
@@ -36,7 +39,12 @@ pub fn dump() -> Dump {
       carry_out(trial, :fingerprint, waits, edit evidence)
     }
 
-    step = planner.reading_step(evidence, evidence.remaining) else break
+    wanted = match coverage {
+      :every_scheme => evidence.remaining.size
+      :simplest_scheme => 1
+    }
+
+    step = planner.reading_step(evidence, evidence.remaining[..wanted]) else break
 
     // The probe is sent twice, so that a write that was garbled once shows up as a conflict.
     carry_out(step, :fingerprint, waits, edit evidence)

@@ -4,12 +4,20 @@ import ./sim/cartridge { Cartridge, Condition, Dirt, Meter }
 import ./sim/mystery { random_image }
 
 // Dumps a cartridge, and checks what has to be true of every dump.
-fn dump_of(image: Image, condition: Condition = Condition {}) -> (Dump, Meter) {
+fn dump_of(
+  image: Image,
+  condition: Condition = Condition {},
+  coverage: Coverage = :every_scheme,
+) -> (Dump, Meter) {
   var cartridge = Cartridge(image, condition)
-  found = with Bus = edit cartridge { dump() }
+  found = with Bus = edit cartridge { dump(coverage) }
   expect cartridge.image == image
   expect found.evidence.remaining.has(image.scheme)
-  if not is_out_of_reach(image.scheme) { expect found.evidence.image(image.scheme) == image }
+  if found.evidence.is_complete()
+      or (coverage == :every_scheme and not is_out_of_reach(image.scheme)) {
+    expect found.evidence.image(image.scheme) == image
+  }
+
   (found, cartridge.meter)
 }
 
@@ -41,6 +49,7 @@ test "a register that shares the save's addresses is left alone" {
   (found, _) = dump_of(image)
   expect found.image.banks == [image.banks[0], image.banks[3]] and found.image.save == image.save
   expect found.evidence.unread_pages(scheme) == [:bank(1), :bank(2)]
+  expect not found.evidence.is_complete()
 }
 
 test "a second half that differs by one bit isn't taken for a mirror" {
@@ -86,4 +95,53 @@ test "finding the scheme adds few cycles to those that read the pages" (scheme: 
   banks = if is_lone or scheme.register?.past_end == :mirrored { 32 } else { scheme.banks }
   pages = banks + Int(scheme.fixed_bank == :first) + Int(is_lone or scheme.save is not none)
   expect meter.reads + meter.writes + meter.resets < 2 * 8192 * pages + 9000
+}
+
+test "a quick dump skips the mirrors, and doesn't call itself complete" {
+  image = random_image(Scheme { ..boards.keyed, register: mirrored })
+  (found, meter) = dump_of(image, coverage: :simplest_scheme)
+  expect found.image == image and not found.evidence.is_complete()
+  expect found.evidence.remaining.map(scheme => scheme.banks) == [4, 8, 16, 32]
+  expect meter.reads < 2 * 8192 * 5 + 9000
+}
+
+// Makes every page a copy of the first, apart from one byte that the first fingerprint misses.
+fn look_alike_image(scheme: Scheme, marks: [(Bool, Bool)]) -> Image {
+  var image = random_image(scheme)
+  var pages = List.filled(scheme.banks + 1, image.banks[0])
+  for i, (here, there) in marks.first_items(pages.size) {
+    pages[i][100] ^= u8(here)
+    pages[i][200] ^= u8(there)
+  }
+
+  Image { scheme, banks: pages[1..], save: if image.save is none { none } else { pages[0] } }
+}
+
+test "look-alike pages lose nothing, and leave the save alone" (
+  scheme: Scheme,
+  marks: List<(Bool, Bool)>,
+  coverage: Coverage,
+) {
+  set_time_limit(120s)
+  _ = dump_of(look_alike_image(scheme, marks), coverage: coverage)
+}
+
+test "banks that differ only in their number are told apart" {
+  var image = random_image(Scheme { ..boards.keyed, banks: 16 })
+  for bank in 0..16 {
+    image.banks[bank] = image.banks[0]
+    image.banks[bank][100] = u8(bank)
+  }
+
+  expect dump_of(image).0.evidence.remaining == [image.scheme]
+}
+
+test "a contact that seldom drops out ends the dump, or leaves it right" (pin: bus.Pin, seed: Int) {
+  image = random_image(boards.keyed, seed)
+  var cartridge =
+    Cartridge(image, Condition { dirt: [Dirt { pin, percent: 0.05 }], noise_seed: seed })
+  with Bus = edit cartridge {
+    found = dump() catch _ { return }
+    expect found.image == image
+  }
 }
