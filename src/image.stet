@@ -11,3 +11,5 @@ pub fn Image.bytes(self, page: Page) -> [u8] {
     :save => @save else panic("only a scheme with a save shows one")
   }
 }
+
+pub fn Image.rom(self) -> List<u8> { @banks.flat_map(bank => bank) }

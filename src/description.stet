@@ -1,0 +1,76 @@
+// The description of a board, as it's saved in board.json.
+import crc
+import json { Json }
+import ./bus { PageBytes, Waits }
+import ./evidence { Evidence, was_read_whole }
+import ./prober { Dump }
+import ./scheme { Bank, Page, Scheme }
+
+pub data Contents { bytes: Int, crc32: Text }
+
+// One scheme that fits, with what's known of the banks if it's the real one.
+pub data Candidate { scheme: Scheme, identical_banks: List<List<Bank>>, unread_pages: List<Page> }
+
+pub data Description {
+  is_complete: Bool,
+  read_waits: Waits,
+  rom: Contents,
+  save: Contents?,
+  candidates: List<Candidate>,  // The ROM and the save are laid out as the first of these says.
+}
+
+pub Description is Json
+
+pub fn describe(dump: Dump) -> Description {
+  claim result.candidates.size == dump.evidence.remaining.size
+  claim every i, candidate in result.candidates { candidate.scheme == dump.evidence.remaining[i] }
+  claim result.is_complete == dump.evidence.is_complete()
+
+  Description {
+    is_complete: dump.evidence.is_complete(),
+    read_waits: dump.waits,
+    rom: contents_of(dump.image.rom()),
+    save: dump.image.save.map(bytes => contents_of(bytes)),
+    candidates: dump.evidence.remaining.map(scheme => candidate_for(dump.evidence, scheme)),
+  }
+}
+
+fn contents_of(bytes: [u8]) -> Contents {
+  Contents { bytes: bytes.size, crc32: crc.crc32(0, bytes).hex(8) }
+}
+
+fn candidate_for(evidence: Evidence, scheme: Scheme) -> Candidate {
+  claim result.scheme == scheme
+
+  var groups = Map<Bank, List<Bank>>()
+  for bank in 0..scheme.banks {
+    if earlier_copy(evidence, scheme, bank) is some(first) {
+      groups.get_or_insert(first, [first]).push(bank)
+    }
+  }
+
+  Candidate {
+    scheme,
+    identical_banks: groups.values(),
+    unread_pages: evidence.unread_pages(scheme),
+  }
+}
+
+fn earlier_copy(evidence: Evidence, scheme: Scheme, bank: Bank) -> Bank? {
+  // Both banks were read in full, and every byte was the same.
+  claim if result is some(earlier) {
+    earlier < bank and any bytes: PageBytes {
+      was_read_whole(evidence.sightings, scheme, :bank(bank), bytes)
+        and was_read_whole(evidence.sightings, scheme, :bank(earlier), bytes)
+    }
+  }
+
+  bytes = try evidence.whole_page(scheme, :bank(bank))
+  for earlier in 0..bank {
+    if evidence.whole_page(scheme, :bank(earlier)) is some(other) and other == bytes {
+      return earlier
+    }
+  }
+
+  none
+}
