@@ -1,0 +1,110 @@
+// Words a board's description for the terminal.
+import unicode
+import ./description { Candidate, Contents, Description }
+import ./scheme { Gate, Scheme, Source }
+
+pub fn report(board: Description) -> Text {
+  var facts: List<List<Text>> = [
+    ["Contacts", "all passed"],
+    ["Speed", "{board.read_waits.with_noun("wait", "waits")} per read"],
+    ["ROM", contents_text(board.rom)],
+    ["Save", if board.save is some(save) { contents_text(save) } else { "none found" }],
+  ]
+
+  // Mirrors only have numbers in a larger scheme.
+  widest =
+    board.candidates.min_by(candidate => -banks_read(candidate)) else panic("a dump has a scheme")
+  for i, group in widest.identical_banks {
+    facts.push([
+      if i == 0 { "Identical banks" } else { "" },
+      group.map(bank => "{bank}").join(" = "),
+    ])
+  }
+
+  heading = if board.candidates.size == 1 {
+    "One scheme fits."
+  } else {
+    "{board.candidates.size} schemes fit. The files follow the first, which is the simplest."
+  }
+
+  var text = "{unicode.format_table(facts, [])}\n{heading}\n"
+  text += scheme_table(board.candidates.map(candidate => candidate.scheme))
+  if not board.is_complete {
+    unsure = board.candidates.count(candidate => not candidate.unread_pages.is_empty())
+    text += "\nThe dump may be incomplete: some memory wasn't read under {unsure} of these.\n"
+  }
+
+  text
+}
+
+fn contents_text(contents: Contents) -> Text {
+  "{contents.bytes / 1024} KiB, CRC-32 {contents.crc32}"
+}
+
+fn banks_read(candidate: Candidate) -> Int {
+  candidate.scheme.banks - candidate.unread_pages.count(page => page is :bank(_))
+}
+
+const columns: List<Text> = ["banks", "fixed", "register", "loaded from", "past the end", "save"]
+
+// Hundreds of schemes can fit, so a row stands for every combination of the choices in its cells.
+fn scheme_table(schemes: [Scheme]) -> Text {
+  var rows = schemes.map(cells)
+  for column in 0..columns.size { rows = merged(rows, column) }
+  unicode.format_table([columns] + rows, [])
+}
+
+// Joins the rows that differ only in this column.
+fn merged(rows: [List<Text>], column: Size) -> List<List<Text>> {
+  var joined = Map<List<Text>, List<Text>>()
+  for row in rows {
+    others = row[..column] + row[column + 1..]
+    if edit joined.get(others) is some(found) {
+      found[column] += ", {row[column]}"
+    } else {
+      joined[others] = row
+    }
+  }
+
+  joined.values()
+}
+
+fn cells(scheme: Scheme) -> List<Text> {
+  var row: List<Text> = ["{scheme.banks}", scheme.fixed_bank.name]
+  row.append(match scheme.register {
+    some(register) => [
+      range_text(register.at.first, register.at.last),
+      source_text(register.source),
+      register.past_end.name,
+    ]
+    none => ["none", "-", "-"]
+  })
+
+  row.push(match scheme.save {
+    some(save) => "{range_text(save.at.start, save.at.address(0x1fff))} ({gate_text(save.gate)})"
+    none => "none"
+  })
+
+  row
+}
+
+pub fn address_text(address: u16) -> Text { address.hex(4).upper_ascii() }
+fn range_text(first: u16, last: u16) -> Text { "{address_text(first)}-{address_text(last)}" }
+
+table source_text(source: Source) -> Str {
+  :data_pins    => "data pins"
+  :address_pins => "address pins"
+}
+
+table gate_text(gate: Gate) -> Str {
+  :always_open  => "always open"
+  :key          => "key"
+  :register_bit => "register bit 7"
+}
+
+test "rows are joined only where every combination fits" {
+  rows: List<List<Text>> = [["1", "a"], ["2", "a"], ["1", "b"], ["2", "b"], ["1", "c"]]
+  expect merged(merged(rows, 0), 1) == [["1, 2", "a, b"], ["1", "c"]]
+}
+
+expect cells(scheme.catalog[0]) == ["1", "first", "none", "-", "-", "none"]
