@@ -2,7 +2,7 @@
 
 ## Open questions
 - SPEC.md gives no console, so this project invents one, with a catalog of boards. The rules below hold for a board in that catalog. Should it have others, such as a register that's loaded a bit at a time?
-- "Few slow bus cycles" pulls against "a full byte comparison": to be sure that a small ROM is mirrored, every mirror has to be read. A dump reads them all, since a lost bank is worse than a slow run. Is that the right default?
+- "Few slow bus cycles" pulls against "a full byte comparison": to be sure that a small ROM is mirrored, every mirror has to be read. A dump reads them all unless it's given `--quick`, since a lost bank is worse than a slow run. Is that the right default?
 
 ## Rules that must always hold
 1. My saved game is never disturbed. A probe is sent only if it's harmless under every scheme that remains.
@@ -11,3 +11,10 @@
 4. A byte that came too late, or over a dirty data contact, never gets into my dump.
 5. Nothing is written to my cartridge until its contacts have passed their check.
 6. If part of my cartridge may not have been read, I'm told.
+
+## Other rules
+- When several schemes fit, rom.bin and save.bin follow the simplest: the fewest banks, then no register, then no save.
+- An address pin that never makes a difference counts as dirty, so a wholly blank ROM is refused. On a mostly blank ROM, a dirty pin may get clean ones named beside it.
+- Address pins are checked only once the data pins have passed.
+- A board with no register and a save that's always open exits with 4, since a register at the save's addresses can't safely be ruled out.
+- `make` and `dump` never replace a folder, and a new one appears whole or not at all.
