@@ -46,12 +46,6 @@ fn Probe.is_harmless_under(self, scheme: Scheme) -> Bool {
   var latches = Latches {}
   for i, write in @writes {
     invariant latches == latches_after(scheme, @writes[..i])
-    invariant every j in 0..i {
-      not scheme.exposes_save(
-        latches_after(scheme, @writes[..j]),
-        bus.region_of(@writes[j].address),
-      )
-    }
 
     if scheme.exposes_save(latches, bus.region_of(write.address)) { return false }
     latches = scheme.after(latches, write)

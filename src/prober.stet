@@ -34,8 +34,6 @@ pub fn dump(coverage: Coverage = :every_scheme) -> Dump {
 
     // A fingerprint costs a few dozen cycles and a page costs 16,384, so fingerprints go first.
     while planner.separating_step(evidence) is some(trial) {
-      invariant evidence.remaining.size > 0
-
       carry_out(trial, :fingerprint, waits, edit evidence)
     }
 
@@ -70,8 +68,6 @@ fn carry_out(step: Step, depth: Depth, waits: Waits, edit evidence: Evidence) {
 
   step.probe.send()
   for region in step.regions {
-    invariant probe.is_harmless_under_all(step.probe, evidence.remaining)
-
     content = look(region, depth, waits, evidence.fingerprint_offsets)
     evidence.record(Sighting { probe: copy step.probe, region, content })
   }

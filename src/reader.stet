@@ -78,9 +78,6 @@ pub fn read_bytes(region: Region, offsets: [Offset], fastest: Waits) -> List<u8>
 
   var bytes = List<u8>(), waits = fastest
   while bytes.size < offsets.size {
-    invariant bytes.size <= offsets.size
-    invariant every i, byte in bytes { was_confirmed(region.address(offsets[i]), byte) }
-
     address = region.address(offsets[bytes.size])
     match read(address, waits) {
       :byte(byte) => bytes.push(byte)

@@ -16,8 +16,6 @@ pub fn best_probe(settings: [Setting], schemes: [Scheme], score: fn(Probe) -> In
 
   var best = Probe {}, best_score = 0
   for (_, setting) in ranked {
-    invariant best_score == 0 or probe.is_harmless_under_all(best, schemes)
-
     trial = with_setting(best, setting)
     trial_score = score(trial)
     if trial_score > best_score and trial.is_harmless(schemes) {

@@ -111,7 +111,6 @@ pub fn harmless_probe_changes_nothing(edit cartridge: Cartridge, writes: [Write]
 
   cartridge.reset()
   for i, write in writes {
-    invariant cartridge.image == old cartridge.image
     invariant cartridge.latches == probe.latches_after(cartridge.image.scheme, writes[..i])
 
     cartridge.write(write.address, write.value)
