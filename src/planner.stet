@@ -1,5 +1,4 @@
 // Chooses what to try next.
-import arrays
 import ./bus { Region }
 import ./evidence { Evidence }
 import ./probe { Probe, is_harmless_under_all }
@@ -76,7 +75,9 @@ fn Outlook.telling_settings(self) -> List<Setting> {
 fn separated_pairs(outlooks: [Outlook], probe: Probe) -> Int {
   var groups = Map<[Expectation; 4], Int>()
   for outlook in outlooks {
-    groups.increment(arrays.map(switched_regions, region => outlook.expects(probe, region)))
+    var expected = [Expectation.silence; 4]
+    for i, region in switched_regions { expected[i] = outlook.expects(probe, region) }
+    groups.increment(expected)
   }
 
   groups.values().sum(size => size * (outlooks.size - size)) / 2
