@@ -1,5 +1,7 @@
-// Boards that several tests use.
+// Boards and contents that several tests use.
+import ./image { Image }
 import ./scheme { Register, Save, Scheme }
+import ./sim/mystery { random_image }
 
 pub const by_data = Register { at: :x2000, source: :data_pins, past_end: :silent }
 
@@ -11,3 +13,30 @@ pub const keyed = Scheme {
 }
 
 pub const plain = Scheme { banks: 2, fixed_bank: :last, register: none, save: none }
+
+// How many bytes of a page hold something. The rest are padding.
+pub table Fill | used: Size {
+  unused       | 0
+  stub         | 20
+  short        | 3000
+  full         | 0x2000
+}
+
+// Contents as a real cartridge has them. Banks past the end of `fills` are unused, but the console
+// starts from the fixed bank, so that always has some code.
+pub fn padded_image(
+  scheme: Scheme,
+  fills: [Fill],
+  save_fill: Fill = :unused,
+  seed: Int = 0,
+) -> Image {
+  var image = random_image(scheme, seed)
+  fixed = if scheme.fixed_bank == :first { 0 } else { scheme.banks - 1 }
+  for bank, edit bytes in image.banks {
+    fill = fills.get(bank) else :unused
+    bytes[(if bank == fixed and fill == :unused { Fill.stub } else { fill }).used..].fill(0xff)
+  }
+
+  if edit image.save is some(save) { save[save_fill.used..].fill(0xff) }
+  image
+}

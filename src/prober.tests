@@ -1,4 +1,4 @@
-import ./boards
+import ./boards { Fill, padded_image }
 import ./scheme { Register, Save, Scheme }
 import ./sim/cartridge { Cartridge, Condition, Dirt, Meter }
 import ./sim/mystery { random_image }
@@ -124,6 +124,41 @@ test "look-alike pages lose nothing, and leave the save alone" (
 ) {
   set_time_limit(120s)
   _ = dump_of(look_alike_image(scheme, marks), coverage: coverage)
+}
+
+test "short banks, unused banks and a blank save are all read" (
+  scheme: Scheme,
+  fills: List<Fill>,
+  save_fill: Fill,
+  rom_waits: Waits,
+  save_waits: Waits,
+  seed: Int,
+) {
+  set_time_limit(120s)
+  image = padded_image(scheme, fills, save_fill, seed)
+  (found, _) = dump_of(image, Condition { rom_waits, save_waits, noise_seed: seed })
+  if not is_out_of_reach(scheme) { expect found.image == image }
+}
+
+test "a blank save is found behind any gate, even over a window of unused banks" {
+  save = each(
+    Save { at: :x6000, gate: :always_open },
+    Save { at: :x6000, gate: :key },
+    Save { at: :x6000, gate: :register_bit },
+    Save { at: :x8000, gate: :register_bit },
+  )
+
+  var image = padded_image(Scheme { ..boards.keyed, save }, [])
+  image.save = List.filled(bus.page_size, each(u8(0), 0xff))
+  (found, _) = dump_of(image)
+  expect found.image == image and found.evidence.is_complete()
+}
+
+test "an unused upper half is part of the ROM, and a quick dump doesn't claim to have read it" {
+  scheme = Scheme { banks: 8, fixed_bank: :first, register: mirrored, save: none }
+  image = padded_image(scheme, [:stub, :stub, :stub])
+  expect dump_of(image).0.image == image
+  expect not dump_of(image, coverage: :simplest_scheme).0.evidence.is_complete()
 }
 
 test "banks that differ only in their number are told apart" {
