@@ -23,7 +23,7 @@ pub fn dump(coverage: Coverage = :every_scheme) -> Dump {
   claim before carry_out { contacts.check returned _ }
 
   contacts.check()
-  waits = reader.find_speed()
+  waits = reader.find_speed(bus.fixed_region)
 
   // What's in view is read before any write, which also gives the contacts a far longer trial.
   var evidence = Evidence()
@@ -68,20 +68,38 @@ fn carry_out(step: Step, depth: Depth, waits: Waits, edit evidence: Evidence) {
 
   step.probe.send()
   for region in step.regions {
-    content = look(region, depth, waits, evidence.fingerprint_offsets)
+    content = look(step.probe, region, depth, waits, evidence)
     evidence.record(Sighting { probe: copy step.probe, region, content })
   }
 
   if evidence.remaining.is_empty() { fail NoSchemeFits {} }
 }
 
-fn look(region: Region, depth: Depth, waits: Waits, offsets: [bus.Offset]) -> Content {
+fn look(
+  sent: Probe,
+  region: Region,
+  depth: Depth,
+  rom_waits: Waits,
+  evidence: Evidence,
+) -> Content {
   if not reader.answers(region) { return :silent }
+
+  may_be_save = evidence.remaining.any(scheme => sent.page_at(scheme, region) == :save)
+  waits = if may_be_save { save_waits(region, depth) } else { rom_waits }
   match depth {
     :whole => :whole(reader.read_bytes(region, reader.every_offset, waits))
     :fingerprint => {
+      offsets = evidence.fingerprint_offsets
       bytes = reader.read_bytes(region, offsets, waits)
       :sampled(List.filled_by(offsets.size, i => Sample { offset: offsets[i], byte: bytes[i] }))
     }
+  }
+}
+
+// The save's chip may be slower than the ROM's, but timing it costs more than a fingerprint does.
+fn save_waits(region: Region, depth: Depth) -> Waits {
+  match depth {
+    :fingerprint => bus.slowest
+    :whole => reader.find_speed(region)
   }
 }

@@ -171,12 +171,42 @@ test "banks that differ only in their number are told apart" {
   expect dump_of(image).0.evidence.remaining == [image.scheme]
 }
 
-test "a contact that seldom drops out ends the dump, or leaves it right" (pin: bus.Pin, seed: Int) {
-  image = random_image(boards.keyed, seed)
-  var cartridge =
-    Cartridge(image, Condition { dirt: [Dirt { pin, percent: 0.05 }], noise_seed: seed })
-  with Bus = edit cartridge {
-    found = dump() catch _ { return }
-    expect found.image == image
+// Whatever the dump does, the save survives. If it ends, it's right.
+fn expect_no_harm(image: Image, condition: Condition) {
+  var cartridge = Cartridge(image, condition)
+  outcome: Dump? = with Bus = edit cartridge { dump() } catch _ { none }
+  expect cartridge.image == image
+  if outcome is some(found) {
+    expect found.evidence.remaining.has(image.scheme)
+    if not is_out_of_reach(image.scheme) { expect found.image == image }
   }
+}
+
+type Rarity = Int where 1 <= it <= 300  // In thousandths of a percent.
+
+test "a contact that seldom drops out ends the dump, or leaves it right" (
+  scheme: Scheme,
+  pin: bus.Pin,
+  rarity: Rarity,
+  seed: Int,
+) {
+  set_time_limit(120s)
+  dirt = Dirt { pin, percent: F64(rarity) / 1000.0 }
+  expect_no_harm(random_image(scheme, seed), Condition { dirt: [dirt], noise_seed: seed })
+}
+
+test "a dirty A14 that passes the check is noticed before the first write" {
+  scheme = Scheme {
+    banks: 4,
+    fixed_bank: :last,
+    register: Register { ..mirrored, at: :x4000 },
+    save: Save { at: :x4000, gate: :always_open },
+  }
+
+  // This noise once carried a write for 0000 onto the save.
+  condition = Condition { dirt: [Dirt { pin: :address(14), percent: 0.04 }], noise_seed: 4373 }
+  image = random_image(scheme)
+  var cartridge = Cartridge(image, condition)
+  with Bus = edit cartridge { expect dump() fails reader.Unsteady { .. } }
+  expect cartridge.meter.writes == 0 and cartridge.image == image
 }

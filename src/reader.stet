@@ -38,20 +38,22 @@ pub fn read(address: u16, waits: Waits) -> Reading {
 // Every board answers here, and every address pin is already high, so an open one changes nothing.
 pub const top_address: u16 = 0xffff
 
-const speed_trials = 64
+// With one wait too few, a byte of FF still passes nine trials in ten. A later miss is blamed on
+// the contacts, so such a speed mustn't get through.
+const speed_trials = 128
 
-// Returns the fewest waits at which a run of reads all succeed.
-pub fn find_speed() -> Waits {
+// Returns the fewest waits at which a run of reads from this region's chip all succeed.
+pub fn find_speed(region: Region) -> Waits {
   for waits in 0..bus.slowest {
-    if is_reliable(waits) { return waits }
+    if is_reliable(region.address(bus.page_size - 1), waits) { return waits }
   }
 
   bus.slowest
 }
 
-fn is_reliable(waits: Waits) -> Bool {
+fn is_reliable(address: u16, waits: Waits) -> Bool {
   for _ in 0..speed_trials {
-    if read(top_address, waits) is not :byte(_) { return false }
+    if read(address, waits) is not :byte(_) { return false }
   }
 
   true
@@ -68,22 +70,19 @@ pub fn answers(region: Region) -> Bool {
 
 spec fn was_confirmed(address: u16, byte: u8) -> Bool { read(address) returned :byte(byte) }
 
-// Reads from a region that answers. Its chip may be slower than the one that was timed, so each
-// miss adds a wait for the rest of the call.
-pub fn read_bytes(region: Region, offsets: [Offset], fastest: Waits) -> List<u8> {
+// Reads from a region that answers, at a speed that its chip keeps up with. A miss is never
+// retried, since it may be the only sign of a contact that seldom drops out.
+pub fn read_bytes(region: Region, offsets: [Offset], waits: Waits) -> List<u8> {
   claim if succeeds { result.size == offsets.size }
   claim if succeeds {
     every i, offset in offsets { was_confirmed(region.address(offset), result[i]) }
   }
 
-  var bytes = List<u8>(), waits = fastest
-  while bytes.size < offsets.size {
-    address = region.address(offsets[bytes.size])
-    match read(address, waits) {
-      :byte(byte) => bytes.push(byte)
-      :silent | :partial if waits < bus.slowest => waits += 1
-      else => fail Unsteady { address }
-    }
+  var bytes = List<u8>()
+  for offset in offsets {
+    address = region.address(offset)
+    :byte(byte) = read(address, waits) else fail Unsteady { address }
+    bytes.push(byte)
   }
 
   bytes
