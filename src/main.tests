@@ -41,7 +41,7 @@ test "a dump has the cartridge's contents, and describes its board" with scenari
       banks  fixed  register   loaded from  past the end  save
       4      last   2000-3FFF  data pins    silent        6000-7FFF (key)
 
-      87,359 bus cycles, including 22 writes, took 318,754 ticks.
+      87,620 bus cycles, including 64 writes, took 319,636 ticks.
 
       """
     expect run_command("dump cart -o out") == CommandResult { stdout }

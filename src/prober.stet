@@ -25,7 +25,7 @@ pub fn dump(coverage: Coverage = :every_scheme) -> Dump {
   contacts.check()
   waits = reader.find_speed(bus.fixed_region)
 
-  // What's in view is read before any write, which also gives the contacts a far longer trial.
+  // What's in view is read before any write, which also gives most contacts a far longer trial.
   var evidence = Evidence()
   carry_out(Step { probe: Probe {}, regions: Region.all }, :whole, waits, edit evidence)
 
@@ -43,9 +43,6 @@ pub fn dump(coverage: Coverage = :every_scheme) -> Dump {
     }
 
     step = planner.reading_step(evidence, evidence.remaining[..wanted]) else break
-
-    // The probe is sent twice, so that a write that was garbled once shows up as a conflict.
-    carry_out(step, :fingerprint, waits, edit evidence)
     carry_out(step, :whole, waits, edit evidence)
   }
 
@@ -66,15 +63,15 @@ fn carry_out(step: Step, depth: Depth, waits: Waits, edit evidence: Evidence) {
   claim never uses Bus.write except [Probe.send]
   claim if succeeds { is_safe(step.probe, evidence) }
 
-  step.probe.send()
   for region in step.regions {
     content = look(step.probe, region, depth, waits, evidence)
     evidence.record(Sighting { probe: copy step.probe, region, content })
+    if evidence.remaining.is_empty() { fail NoSchemeFits {} }
   }
-
-  if evidence.remaining.is_empty() { fail NoSchemeFits {} }
 }
 
+// Nothing confirms a write, and one that's garbled can bring up the wrong page. So the probe is
+// sent afresh for each pull, and the two passes have to agree.
 fn look(
   sent: Probe,
   region: Region,
@@ -82,17 +79,24 @@ fn look(
   rom_waits: Waits,
   evidence: Evidence,
 ) -> Content {
-  if not reader.answers(region) { return :silent }
+  sent.send()
+  if not reader.answers(region) {
+    sent.send()
+    if reader.answers(region) { fail reader.Unsteady { address: region.start } }
+    return :silent
+  }
 
   may_be_save = evidence.remaining.any(scheme => sent.page_at(scheme, region) == :save)
   waits = if may_be_save { save_waits(region, depth) } else { rom_waits }
+  offsets = if depth == :whole { reader.every_offset } else { evidence.fingerprint_offsets }
+  bytes = reader.skim(region, offsets, waits)
+  sent.send()
+  reader.confirm(region, offsets, waits, bytes)
+
   match depth {
-    :whole => :whole(reader.read_bytes(region, reader.every_offset, waits))
-    :fingerprint => {
-      offsets = evidence.fingerprint_offsets
-      bytes = reader.read_bytes(region, offsets, waits)
+    :whole => :whole(bytes)
+    :fingerprint =>
       :sampled(List.filled_by(offsets.size, i => Sample { offset: offsets[i], byte: bytes[i] }))
-    }
   }
 }
 

@@ -1,4 +1,5 @@
 import ./boards { Fill, padded_image }
+import ./glitches { Dropout, Glitchy }
 import ./scheme { Register, Save, Scheme }
 import ./sim/cartridge { Cartridge, Condition, Dirt, Meter }
 import ./sim/mystery { random_image }
@@ -171,15 +172,19 @@ test "banks that differ only in their number are told apart" {
   expect dump_of(image).0.evidence.remaining == [image.scheme]
 }
 
-// Whatever the dump does, the save survives. If it ends, it's right.
-fn expect_no_harm(image: Image, condition: Condition) {
-  var cartridge = Cartridge(image, condition)
-  outcome: Dump? = with Bus = edit cartridge { dump() } catch _ { none }
-  expect cartridge.image == image
+// A dump over a dirty contact may stop, but the save survives. If it ends, it's right.
+fn expect_no_harm(image: Image, afterward: Cartridge, outcome: Dump?) {
+  expect afterward.image == image
   if outcome is some(found) {
     expect found.evidence.remaining.has(image.scheme)
     if not is_out_of_reach(image.scheme) { expect found.image == image }
   }
+}
+
+fn try_dropout(image: Image, dropout: Dropout) {
+  var glitchy = Glitchy(image, dropout)
+  outcome: Dump? = with Bus = edit glitchy { dump() } catch _ { none }
+  expect_no_harm(image, glitchy.inner, outcome)
 }
 
 type Rarity = Int where 1 <= it <= 300  // In thousandths of a percent.
@@ -192,7 +197,10 @@ test "a contact that seldom drops out ends the dump, or leaves it right" (
 ) {
   set_time_limit(120s)
   dirt = Dirt { pin, percent: F64(rarity) / 1000.0 }
-  expect_no_harm(random_image(scheme, seed), Condition { dirt: [dirt], noise_seed: seed })
+  image = random_image(scheme, seed)
+  var cartridge = Cartridge(image, Condition { dirt: [dirt], noise_seed: seed })
+  outcome: Dump? = with Bus = edit cartridge { dump() } catch _ { none }
+  expect_no_harm(image, cartridge, outcome)
 }
 
 test "a dirty A14 that passes the check is noticed before the first write" {
@@ -209,4 +217,12 @@ test "a dirty A14 that passes the check is noticed before the first write" {
   var cartridge = Cartridge(image, condition)
   with Bus = edit cartridge { expect dump() fails reader.Unsteady { .. } }
   expect cartridge.meter.writes == 0 and cartridge.image == image
+}
+
+test "no garbled write hides the save, or swaps a bank for one that looks like it" {
+  set_time_limit(120s)
+  image =
+    look_alike_image(boards.keyed, [(false, false), (true, true), (true, false), (false, true)])
+  pin = each(bus.Pin.address(15), :data(0))
+  for write in 0..dump_of(image).1.writes { try_dropout(image, Dropout { pin, on: :write(write) }) }
 }

@@ -40,7 +40,7 @@ pub const top_address: u16 = 0xffff
 
 // With one wait too few, a byte of FF still passes nine trials in ten. A later miss is blamed on
 // the contacts, so such a speed mustn't get through.
-const speed_trials = 128
+const speed_trials = 192
 
 // Returns the fewest waits at which a run of reads from this region's chip all succeed.
 pub fn find_speed(region: Region) -> Waits {
@@ -68,24 +68,42 @@ pub fn answers(region: Region) -> Bool {
   }
 }
 
-spec fn was_confirmed(address: u16, byte: u8) -> Bool { read(address) returned :byte(byte) }
+// A miss is never retried, since it may be the only sign of a contact that seldom drops out.
+pub fn read_byte(address: u16, waits: Waits) -> u8 {
+  :byte(byte) = read(address, waits) else fail Unsteady { address }
+  byte
+}
 
-// Reads from a region that answers, at a speed that its chip keeps up with. A miss is never
-// retried, since it may be the only sign of a contact that seldom drops out.
-pub fn read_bytes(region: Region, offsets: [Offset], waits: Waits) -> List<u8> {
-  claim if succeeds { result.size == offsets.size }
-  claim if succeeds {
-    every i, offset in offsets { was_confirmed(region.address(offset), result[i]) }
-  }
+pub spec fn was_read(address: u16, pull: Pull, byte: u8) -> Bool {
+  Bus.read(address, _, pull) returned byte
+}
+
+spec fn were_read(region: Region, offsets: [Offset], pull: Pull, bytes: [u8]) -> Bool {
+  bytes.size == offsets.size
+    and every i, offset in offsets { was_read(region.address(offset), pull, bytes[i]) }
+}
+
+// The first of two passes over a region. Its bytes can't be believed until they're confirmed.
+pub fn skim(region: Region, offsets: [Offset], waits: Waits) -> List<u8> {
+  claim were_read(region, offsets, :up, result)
 
   var bytes = List<u8>()
-  for offset in offsets {
-    address = region.address(offset)
-    :byte(byte) = read(address, waits) else fail Unsteady { address }
-    bytes.push(byte)
-  }
-
+  for offset in offsets { bytes.push(Bus.read(region.address(offset), waits, :up)) }
   bytes
+}
+
+// The second pass, which fails unless the other pull gives the same bytes.
+pub fn confirm(region: Region, offsets: [Offset], waits: Waits, skimmed: [u8]) {
+  require skimmed.size == offsets.size
+  claim if succeeds { were_read(region, offsets, :down, skimmed) }
+
+  // A region that has fallen silent or slow would pass for a page of zeros.
+  _ = read_byte(region.start, waits)
+
+  for i, offset in offsets {
+    address = region.address(offset)
+    if Bus.read(address, waits, :down) != skimmed[i] { fail Unsteady { address } }
+  }
 }
 
 pub const every_offset: List<Offset> = List.filled_by(bus.page_size, offset => Offset(offset))

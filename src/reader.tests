@@ -3,6 +3,12 @@ import ./glitches { Dropout, Glitchy }
 import ./sim/cartridge { Cartridge, Condition, Dirt }
 import ./sim/mystery { random_image }
 
+fn read_page(waits: Waits) -> List<u8> {
+  bytes = skim(bus.window, every_offset, waits)
+  confirm(bus.window, every_offset, waits, bytes)
+  bytes
+}
+
 expect scattered_offsets.sorted() == every_offset
 
 test "finds the ROM's speed, and isn't fooled by one that mostly works" {
@@ -22,12 +28,10 @@ test "padding doesn't make a ROM look faster than it is" {
 
 test "a byte takes two cycles, and one that's late is refused" {
   var cartridge = Cartridge(random_image(boards.plain), Condition { rom_waits: 5 })
-  bytes = with Bus = edit cartridge { read_bytes(:x8000, every_offset, 5) }
+  bytes = with Bus = edit cartridge { read_page(5) }
   expect bytes == cartridge.image.banks[0]
-  expect cartridge.meter.reads == 2 * 8192
-  with Bus = edit cartridge {
-    expect read_bytes(:x8000, every_offset, each(0..5)) fails Unsteady { .. }
-  }
+  expect cartridge.meter.reads == 2 * 8192 + 2
+  with Bus = edit cartridge { expect read_page(each(0..5)) fails Unsteady { .. } }
 }
 
 test "a slow bank of FF or 00 isn't taken for silence" {
@@ -41,15 +45,23 @@ test "a slow bank of FF or 00 isn't taken for silence" {
 test "a contact that drops out stops the read" {
   dirt = Dirt { pin: each(:data(3), :address(2)), percent: 1.0 }
   with Bus = Cartridge(random_image(boards.plain), Condition { dirt: [dirt] }) {
-    expect read_bytes(:x8000, every_offset, 0) fails Unsteady { .. }
+    expect read_page(0) fails Unsteady { .. }
   }
 }
 
 test "a single dropout isn't taken for a slow chip" {
-  pin = each(bus.Pin.address(13), :address(14), :data(7))
+  dropout = each(
+    Dropout { pin: each(:address(13), :address(14), :data(7)), on: :read(10) },
+    Dropout { pin: each(:address(13), :address(14), :data(0)), on: :read(9000) },
+  )
+
   var image = random_image(boards.plain)
   image.banks[0].fill(0x7f)
-  with Bus = Glitchy(image, Dropout { pin, on: :read(10) }) {
-    expect read_bytes(:x8000, every_offset, 0) fails Unsteady { .. }
+  with Bus = Glitchy(image, dropout) { expect read_page(0) fails Unsteady { .. } }
+}
+
+test "silence doesn't confirm a page of zeros" {
+  with Bus = Cartridge(random_image(boards.plain)) {
+    expect confirm(:x6000, [5], 0, [0]) fails Unsteady { .. }
   }
 }
