@@ -86,16 +86,26 @@ test "a board that fits no scheme isn't probed" {
   }
 }
 
-test "finding the scheme adds few cycles to those that read the pages" (scheme: Scheme) {
-  set_time_limit(120s)
+fn expect_few_extra_cycles(scheme: Scheme) {
   (_, meter) = dump_of(random_image(scheme))
 
   // Every mirror is read, and a fixed first bank is read in both of its places. A lone bank looks
-  // just like 32 copies behind a register, with one more as a save over the window.
-  is_lone = scheme.banks == 1
+  // just like 32 copies behind a register, with one more as a save over the window. A first bank
+  // that's fixed looks like a lone one if the register is out of reach.
+  is_lone = scheme.banks == 1 or (scheme.fixed_bank == :first and is_out_of_reach(scheme))
   banks = if is_lone or scheme.register?.past_end == :mirrored { 32 } else { scheme.banks }
   pages = banks + Int(scheme.fixed_bank == :first) + Int(is_lone or scheme.save is not none)
   expect meter.reads + meter.writes + meter.resets < 2 * 8192 * pages + 9000
+}
+
+test "finding the scheme adds few cycles to those that read the pages" (scheme: Scheme) {
+  set_time_limit(120s)
+  expect_few_extra_cycles(scheme)
+}
+
+test "a register that's out of reach costs no more cycles than a lone bank" {
+  save = Save { at: :x2000, gate: :always_open }
+  expect_few_extra_cycles(Scheme { ..boards.keyed, fixed_bank: :first, save })
 }
 
 test "a quick dump skips the mirrors, and doesn't call itself complete" {
