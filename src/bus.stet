@@ -69,6 +69,14 @@ pub type Pin = address(AddressBit) | data(DataBit)
 pub const pins: List<Pin> =
   List.filled_by(16, bit => Pin.address(bit)) + List.filled_by(8, bit => Pin.data(bit))
 
+// What the board sees of a write while this pin's contact is open, which it takes for a 1.
+pub fn Write.with_open(self, pin: Pin) -> Write {
+  match pin {
+    :address(bit) => Write { ..self, address: @address | (u16(1) << bit) }
+    :data(bit) => Write { ..self, value: @value | (u8(1) << bit) }
+  }
+}
+
 pub Pin is Shown {
   fn text(self) -> Text {
     match self {

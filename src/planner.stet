@@ -1,7 +1,7 @@
 // Chooses what to try next.
 import ./bus { Region }
 import ./evidence { Evidence }
-import ./probe { Probe, is_harmless_under_all }
+import ./probe { Probe, is_safe_under_all }
 import ./scheme { Page, Scheme, Source }
 import ./search { Setting }
 
@@ -20,7 +20,7 @@ data Outlook { scheme: Scheme, known: Map<Page, Int> = Map() }
 // Plans the probe about which the most pairs of schemes disagree. Its outcome rules out a scheme or
 // fingerprints a new page, so these steps run out.
 pub fn separating_step(evidence: Evidence) -> Step? {
-  claim if result is some(step) { is_harmless_under_all(step.probe, evidence.remaining) }
+  claim if result is some(step) { is_safe_under_all(step.probe, evidence.remaining) }
 
   outlooks = outlooks_of(evidence)
   var settings = Set<Setting>()
@@ -92,7 +92,7 @@ data Unread { scheme: Scheme, pages: List<Page> }
 // Plans the full read that's new to the most of the wanted schemes. Where they disagree about the
 // register, a probe can load every one of their registers, so that one read serves them all.
 pub fn reading_step(evidence: Evidence, wanted: [Scheme]) -> Step? {
-  claim if result is some(step) { is_harmless_under_all(step.probe, evidence.remaining) }
+  claim if result is some(step) { is_safe_under_all(step.probe, evidence.remaining) }
 
   needs = wanted.map(scheme => Unread { scheme, pages: evidence.unread_pages(scheme) })
   var settings = Set<Setting>()

@@ -1,5 +1,5 @@
 // A probe is a reset followed by some writes. Nothing else ever writes to the cartridge.
-import ./bus { Bus, Region, Write }
+import ./bus { Bus, Pin, Region, Write }
 import ./scheme { Latches, Page, Scheme }
 
 pub data Probe { writes: List<Write> = [] }
@@ -18,6 +18,42 @@ pub spec fn spares_save(scheme: Scheme, writes: [Write]) -> Bool {
 
 pub spec fn is_harmless_under_all(probe: Probe, schemes: [Scheme]) -> Bool {
   every scheme in schemes { spares_save(scheme, probe.writes) }
+}
+
+// No number of clean reads shows that a contact won't drop out during a write. So even if this pin
+// does, on any of the writes, none that could open the save's gate precedes one that could reach
+// it.
+pub spec fn spares_gated_save(scheme: Scheme, writes: [Write], pin: Pin) -> Bool {
+  every i, write in writes {
+    if could_reach(scheme, write, pin) {
+      every earlier in writes[..i] { not could_open(scheme, earlier, pin) }
+    }
+  }
+}
+
+pub spec fn tolerates_dropouts_under_all(probe: Probe, schemes: [Scheme]) -> Bool {
+  every scheme in schemes {
+    every pin: Pin { spares_gated_save(scheme, probe.writes, pin) }
+  }
+}
+
+pub spec fn is_safe_under_all(probe: Probe, schemes: [Scheme]) -> Bool {
+  is_harmless_under_all(probe, schemes) and tolerates_dropouts_under_all(probe, schemes)
+}
+
+fn could_reach(scheme: Scheme, write: Write, pin: Pin) -> Bool {
+  save = scheme.save else return false
+  bus.region_of(write.address) == save.at or bus.region_of(write.with_open(pin).address) == save.at
+}
+
+pub fn could_open(scheme: Scheme, write: Write, pin: Pin) -> Bool {
+  opens_gate(scheme, write) or opens_gate(scheme, write.with_open(pin))
+}
+
+fn opens_gate(scheme: Scheme, write: Write) -> Bool {
+  scheme.save is some(save)
+    and save.gate != :always_open
+    and scheme.exposes_save(scheme.after(Latches {}, write), save.at)
 }
 
 // Returns the page that a region shows after this probe, if the board has this scheme.
@@ -49,6 +85,23 @@ fn Probe.is_harmless_under(self, scheme: Scheme) -> Bool {
 
     if scheme.exposes_save(latches, bus.region_of(write.address)) { return false }
     latches = scheme.after(latches, write)
+  }
+
+  true
+}
+
+pub fn Probe.tolerates_dropouts(self, schemes: [Scheme]) -> Bool {
+  claim result == tolerates_dropouts_under_all(self, schemes)
+
+  schemes.all(scheme => bus.pins.all(pin => @tolerates_dropout(scheme, pin)))
+}
+
+fn Probe.tolerates_dropout(self, scheme: Scheme, pin: Pin) -> Bool {
+  claim result == spares_gated_save(scheme, @writes, pin)
+
+  for i, write in @writes {
+    if not could_reach(scheme, write, pin) { continue }
+    if @writes[..i].any(earlier => could_open(scheme, earlier, pin)) { return false }
   }
 
   true

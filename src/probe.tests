@@ -42,3 +42,15 @@ test "a probe is called harmless just when the cartridge's save survives it" (
   with Bus = edit cartridge { probe.send() }
   expect probe.is_harmless([scheme]) == (cartridge.image == image)
 }
+
+test "a dropout can open a gate, or move a write onto a save that's been opened" {
+  gated = Scheme { ..boards.keyed, save: Save { at: :x6000, gate: :register_bit } }
+  opened_by_d7 = probe_of([(0x2000, 1), (0x6000, 1)])
+  moved_by_a13 = probe_of([(0x2000, 0x80), (0x4000, 1)])
+  for probe in [opened_by_d7, moved_by_a13] {
+    expect probe.is_harmless([gated]) and not probe.tolerates_dropouts([gated])
+    expect probe.tolerates_dropouts([boards.plain, boards.keyed])
+  }
+
+  expect probe_of([(0x6000, 1), (0x2000, 0x80), (0xa000, 1)]).tolerates_dropouts([gated])
+}

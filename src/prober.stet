@@ -54,7 +54,7 @@ pub fn dump(coverage: Coverage = :every_scheme) -> Dump {
 
 // With no scheme left, every probe would pass for harmless.
 spec fn is_safe(sent: Probe, evidence: Evidence) -> Bool {
-  evidence.remaining.size > 0 and probe.is_harmless_under_all(sent, evidence.remaining)
+  evidence.remaining.size > 0 and probe.is_safe_under_all(sent, evidence.remaining)
 }
 
 fn carry_out(step: Step, depth: Depth, waits: Waits, edit evidence: Evidence) {

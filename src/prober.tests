@@ -94,7 +94,11 @@ fn expect_few_extra_cycles(scheme: Scheme) {
   // that's fixed looks like a lone one if the register is out of reach.
   is_lone = scheme.banks == 1 or (scheme.fixed_bank == :first and is_out_of_reach(scheme))
   banks = if is_lone or scheme.register?.past_end == :mirrored { 32 } else { scheme.banks }
-  pages = banks + Int(scheme.fixed_bank == :first) + Int(is_lone or scheme.save is not none)
+  var pages = banks + Int(scheme.fixed_bank == :first) + Int(is_lone or scheme.save is not none)
+
+  // That save takes two probes, since one that opens it at 8000 can't safely go on to write at
+  // 0000.
+  if is_lone and scheme.save is none { pages += 1 }
   expect meter.reads + meter.writes + meter.resets < 2 * 8192 * pages + 9000
 }
 
@@ -191,10 +195,13 @@ fn expect_no_harm(image: Image, afterward: Cartridge, outcome: Dump?) {
   }
 }
 
-fn try_dropout(image: Image, dropout: Dropout) {
-  var glitchy = Glitchy(image, dropout)
-  outcome: Dump? = with Bus = edit glitchy { dump() } catch _ { none }
-  expect_no_harm(image, glitchy.inner, outcome)
+// Dumps the cartridge once for each of its writes, with the pin open during just that one.
+fn try_on_each_write(image: Image, pin: bus.Pin) {
+  for write in 0..dump_of(image).1.writes {
+    var glitchy = Glitchy(image, Dropout { pin, on: :write(write) })
+    outcome: Dump? = with Bus = edit glitchy { dump() } catch _ { none }
+    expect_no_harm(image, glitchy.inner, outcome)
+  }
 }
 
 type Rarity = Int where 1 <= it <= 300  // In thousandths of a percent.
@@ -229,10 +236,16 @@ test "a dirty A14 that passes the check is noticed before the first write" {
   expect cartridge.meter.writes == 0 and cartridge.image == image
 }
 
+test "no dropout during a write gets past the register's gate" {
+  set_time_limit(120s)
+  save = Save { at: :x6000, gate: :register_bit }
+  image = random_image(Scheme { ..boards.keyed, banks: 2, save })
+  try_on_each_write(image, each(:address(13), :data(7)))
+}
+
 test "no garbled write hides the save, or swaps a bank for one that looks like it" {
   set_time_limit(120s)
   image =
     look_alike_image(boards.keyed, [(false, false), (true, true), (true, false), (false, true)])
-  pin = each(bus.Pin.address(15), :data(0))
-  for write in 0..dump_of(image).1.writes { try_dropout(image, Dropout { pin, on: :write(write) }) }
+  try_on_each_write(image, each(:address(15), :data(0)))
 }

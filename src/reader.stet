@@ -40,7 +40,7 @@ pub const top_address: u16 = 0xffff
 
 // With one wait too few, a byte of FF still passes nine trials in ten. A later miss is blamed on
 // the contacts, so such a speed mustn't get through.
-const speed_trials = 192
+const speed_trials = 160
 
 // Returns the fewest waits at which a run of reads from this region's chip all succeed.
 pub fn find_speed(region: Region) -> Waits {

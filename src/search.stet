@@ -9,7 +9,7 @@ pub data Setting { region: Region, sources: List<Source>, byte: u8 }
 // Starts from the setting that scores best alone, and adds each other one that raises the score.
 // Returns none if no harmless probe that it tried scores above 0.
 pub fn best_probe(settings: [Setting], schemes: [Scheme], score: fn(Probe) -> Int) -> Probe? {
-  claim if result is some(found) { probe.is_harmless_under_all(found, schemes) }
+  claim if result is some(found) { probe.is_safe_under_all(found, schemes) }
 
   var ranked = settings.map(setting => (score(with_setting(Probe {}, setting)), setting))
   ranked.sort_by(((alone, _)) => -alone)
@@ -18,7 +18,9 @@ pub fn best_probe(settings: [Setting], schemes: [Scheme], score: fn(Probe) -> In
   for (_, setting) in ranked {
     trial = with_setting(best, setting)
     trial_score = score(trial)
-    if trial_score > best_score and trial.is_harmless(schemes) {
+    if trial_score > best_score
+        and trial.is_harmless(schemes)
+        and trial.tolerates_dropouts(schemes) {
       best = trial
       best_score = trial_score
     }

@@ -36,11 +36,29 @@ pub fn Cartridge.new(take image: Image, take condition: Condition = Condition {}
 // The contacts that are open during one cycle. The board takes an open pin for a 1.
 data OpenPins { address: u16 = 0, data: u8 = 0 }
 
+pub spec fn is_only_dirty_pin(pin: Pin, dirt: [Dirt]) -> Bool {
+  every spot in dirt { spot.pin == pin }
+}
+
+spec fn just(pin: Pin) -> OpenPins {
+  match pin {
+    :address(bit) => OpenPins { address: u16(1) << bit }
+    :data(bit) => OpenPins { data: u8(1) << bit }
+  }
+}
+
 fn open_pins(dirt: [Dirt], edit noise: random.Rng) -> OpenPins {
   claim if dirt.is_empty() { result == OpenPins {} }
+  claim every pin: Pin {
+    if is_only_dirty_pin(pin, dirt) { result == OpenPins {} or result == just(pin) }
+  }
 
   var open = OpenPins {}
   for spot in dirt {
+    invariant every pin: Pin {
+      if is_only_dirty_pin(pin, dirt) { open == OpenPins {} or open == just(pin) }
+    }
+
     if not noise.chance(spot.percent / 100.0) { continue }
     match spot.pin {
       :address(bit) => open.address |= u16(1) << bit
@@ -55,6 +73,14 @@ fn late_bits(needed: Waits, waits: Waits, edit noise: random.Rng) -> u8 {
   if waits >= needed { return 0 }
   if waits < needed - 1 { return 0xff }
   if noise.chance(marginal_miss_rate) { u8.wrap(noise.next()) } else { 0 }
+}
+
+// The board did just what its scheme says of this write.
+spec fn obeyed(before: Cartridge, after: Cartridge, seen: Write) -> Bool {
+  scheme = before.image.scheme
+  after.latches == scheme.after(before.latches, seen)
+    and (after.image == before.image
+      or scheme.exposes_save(before.latches, bus.region_of(seen.address)))
 }
 
 pub Cartridge is Bus {
@@ -74,11 +100,12 @@ pub Cartridge is Bus {
   }
 
   fn write(edit self, address: u16, value: u8) {
-    // Over clean contacts, the board does just what its scheme says.
-    claim if @condition.dirt.is_empty() {
-      @latches == @image.scheme.after(old @latches, Write { address, value })
-        and (@image == old @image
-          or @image.scheme.exposes_save(old @latches, bus.region_of(address)))
+    spec sent = Write { address, value }
+    claim if @condition.dirt.is_empty() { obeyed(old self, self, sent) }
+    claim every pin: Pin {
+      if is_only_dirty_pin(pin, @condition.dirt) {
+        obeyed(old self, self, sent) or obeyed(old self, self, sent.with_open(pin))
+      }
     }
 
     @meter.writes += 1
@@ -112,6 +139,25 @@ pub fn harmless_probe_changes_nothing(edit cartridge: Cartridge, writes: [Write]
   cartridge.reset()
   for i, write in writes {
     invariant cartridge.latches == probe.latches_after(cartridge.image.scheme, writes[..i])
+
+    cartridge.write(write.address, write.value)
+  }
+}
+
+// The same for a save behind a gate, over one contact that drops out as often as it likes.
+pub fn dropouts_never_reach_a_gated_save(edit cartridge: Cartridge, writes: [Write], pin: Pin) {
+  proved require is_only_dirty_pin(pin, cartridge.condition.dirt)
+  proved require cartridge.image.scheme.save?.gate != :always_open
+  proved require probe.spares_gated_save(cartridge.image.scheme, writes, pin)
+  claim cartridge.image == old cartridge.image
+
+  spec scheme = cartridge.image.scheme
+  cartridge.reset()
+  for i, write in writes {
+    invariant cartridge.image == old cartridge.image
+    invariant if scheme.save is some(save) and scheme.exposes_save(cartridge.latches, save.at) {
+      any earlier in writes[..i] { probe.could_open(scheme, earlier, pin) }
+    }
 
     cartridge.write(write.address, write.value)
   }
