@@ -72,6 +72,11 @@ pub fn Evidence.record(edit self, sighting: Sighting) {
   }
 }
 
+// The first look at the cartridge settles this, so by the first write all the schemes agree on it.
+pub fn Evidence.open_save(self) -> Region? {
+  @remaining.first_where(scheme => scheme.save?.gate == :always_open)?.save?.at
+}
+
 fn explains(scheme: Scheme, sighting: Sighting, rivals: [Sighting]) -> Bool {
   page = sighting.page(scheme)
   (page is none) == (sighting.content is :silent)

@@ -10,6 +10,7 @@ import ./reader
 import ./report
 import ./sim/cartridge { Meter }
 import ./sim/mystery
+import ./stray { Strayed }
 
 // Reads out a simulated game cartridge, without disturbing its saved game.
 type Command =
@@ -56,6 +57,7 @@ fn dump(folder: Path, out: Path, coverage: Coverage) -> Exit {
         "clean these contacts and try again: {pins.map(pin => "{pin}").join(", ")}"
       reader.Unsteady(unsteady) =>
         "reads at {report.address_text(unsteady.address)} disagree, so clean the contacts"
+      Strayed(strayed) => stray_text(strayed)
       prober.NoSchemeFits(_) => "no known scheme fits, or a contact is dirty, so probing stopped"
     }
 
@@ -71,6 +73,13 @@ fn dump(folder: Path, out: Path, coverage: Coverage) -> Exit {
   if not board.is_complete { Console.print(reason_unread(coverage)) }
   Console.print("\n{cost_text(cartridge.meter)}")
   if board.is_complete { :complete } else { :maybe_incomplete }
+}
+
+fn stray_text(strayed: Strayed) -> Text {
+  original = strayed.original.hex(2).upper_ascii()
+  outcome = if strayed.is_put_back { "was put back" } else { "couldn't be put back" }
+  "a write strayed onto the save at {report.address_text(strayed.address)}, "
+    + "whose byte {original} {outcome}, so clean the contacts"
 }
 
 table reason_unread(coverage: Coverage) -> Str {

@@ -102,3 +102,10 @@ test "a folder that exists is never replaced" with scenarios {
     expect read_file_bytes("cart/save.bin") == save and read_file("cart/board.json") is none
   })
 }
+
+test "a write that strays onto the save is reported, with the byte that it hit" {
+  expect stray_text(Strayed { address: 0x6001, original: 0x0c, is_put_back: true })
+    == "a write strayed onto the save at 6001, whose byte 0C was put back, so clean the contacts"
+  expect stray_text(Strayed { address: 0x6001, original: 0x0c, is_put_back: false })
+    .contains("0C couldn't be put back")
+}

@@ -7,6 +7,7 @@ import ./image { Image }
 import ./planner { Step }
 import ./probe { Probe }
 import ./reader
+import ./stray
 
 // `image` follows the simplest scheme that fits, and holds every page that was read in full.
 pub data Dump { waits: Waits, evidence: Evidence, image: Image }
@@ -60,7 +61,7 @@ spec fn is_safe(sent: Probe, evidence: Evidence) -> Bool {
 fn carry_out(step: Step, depth: Depth, waits: Waits, edit evidence: Evidence) {
   proved require is_safe(step.probe, evidence)
   claim before Probe.send(sent) { sent == step.probe }
-  claim never uses Bus.write except [Probe.send]
+  claim never uses Bus.write except [stray.send_watched]
   claim if succeeds { is_safe(step.probe, evidence) }
 
   for region in step.regions {
@@ -79,9 +80,10 @@ fn look(
   rom_waits: Waits,
   evidence: Evidence,
 ) -> Content {
-  sent.send()
+  open_save = evidence.open_save()
+  stray.send_watched(sent, open_save)
   if not reader.answers(region) {
-    sent.send()
+    stray.send_watched(sent, open_save)
     if reader.answers(region) { fail reader.Unsteady { address: region.start } }
     return :silent
   }
@@ -90,7 +92,7 @@ fn look(
   waits = if may_be_save { save_waits(region, depth) } else { rom_waits }
   offsets = if depth == :whole { reader.every_offset } else { evidence.fingerprint_offsets }
   bytes = reader.skim(region, offsets, waits)
-  sent.send()
+  stray.send_watched(sent, open_save)
   reader.confirm(region, offsets, waits, bytes)
 
   match depth {

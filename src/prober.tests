@@ -243,6 +243,13 @@ test "no dropout during a write gets past the register's gate" {
   try_on_each_write(image, each(:address(13), :data(7)))
 }
 
+test "no dropout during a write leaves a mark on a save that's always open" {
+  set_time_limit(120s)
+  save = Save { at: :x6000, gate: :always_open }
+  image = padded_image(Scheme { ..boards.keyed, banks: 2, save }, [:short])
+  try_on_each_write(image, each(:address(13), :address(14)))
+}
+
 test "no garbled write hides the save, or swaps a bank for one that looks like it" {
   set_time_limit(120s)
   image =

@@ -1,9 +1,10 @@
 // The simulated cartridge. The prober only ever sees it through the Bus port.
 import random
-import /src/bus { Bus, Pin, Pull, Waits, Write }
+import /src/bus { Bus, Offset, Pin, Pull, Region, Waits, Write }
 import /src/image { Image }
 import /src/probe
 import /src/scheme { Latches }
+import /src/stray
 
 // A dirty contact is open on this percentage of bus cycles, so one at 100 is dead.
 pub data Dirt { pin: Pin, percent: F64 } where 0.0 <= percent <= 100.0, "percent must be 0 to 100"
@@ -161,4 +162,25 @@ pub fn dropouts_never_reach_a_gated_save(edit cartridge: Cartridge, writes: [Wri
 
     cartridge.write(write.address, write.value)
   }
+}
+
+// And for one that's always open: only the bytes that `stray.send_watched` watches can change.
+pub fn dropouts_hit_only_watched_bytes(
+  edit cartridge: Cartridge,
+  write: Write,
+  pin: Pin,
+  save: Region,
+) {
+  proved require is_only_dirty_pin(pin, cartridge.condition.dirt)
+  proved require cartridge.image.scheme.save?.at == save and bus.region_of(write.address) != save
+  claim cartridge.image.banks == (old cartridge.image).banks
+  claim (old cartridge.image).save is some(before)
+    and cartridge.image.save is some(after)
+    and every offset: Offset {
+      after[offset] == before[offset]
+        or (stray.could_stray(bus.region_of(write.address), save)
+          and stray.landing(write, save) == save.address(offset))
+    }
+
+  cartridge.write(write.address, write.value)
 }

@@ -1,0 +1,47 @@
+import ./boards
+import ./glitches { Dropout, Glitchy }
+import ./image { Image }
+import ./scheme { Save, Scheme }
+import ./sim/cartridge { Cartridge, Condition, Dirt }
+
+fn with_open_save(at: Region) -> Image {
+  boards.padded_image(Scheme { ..boards.keyed, save: Save { at, gate: :always_open } }, [])
+}
+
+// Writes to every region but the save's, each at an offset of its own.
+fn writes_around(save: Region) -> Probe {
+  others = Region.all.filter(region => region != save)
+  Probe { writes: others.map(region => Write { address: region.address(Int(region)), value: 3 }) }
+}
+
+test "a write that lands on the save is undone and reported" {
+  image = with_open_save(:x6000)
+  var glitchy = Glitchy(image, Dropout { pin: :address(14), on: :write(1) })
+  with Bus = edit glitchy {
+    expect send_watched(writes_around(:x6000), :x6000) fails Strayed {
+      address: 0x6001,
+      original: 0xff,
+      is_put_back: true,
+    }
+  }
+
+  expect glitchy.inner.image == image
+}
+
+test "the save survives any one contact, however often it's open" {
+  save = each(Region.x2000, :x4000, :x6000)
+  image = with_open_save(save)
+  dirt = Dirt { pin: bus.pins[each(0..24)], percent: each(10.0, 50.0, 100.0) }
+  var cartridge = Cartridge(image, Condition { dirt: [dirt] })
+  for _ in 0..50 {
+    with Bus = edit cartridge { send_watched(writes_around(save), save) } catch _ {}
+    expect cartridge.image == image
+  }
+}
+
+test "over clean contacts, only the probe's own writes are made" {
+  save = each(Region.x2000, :x4000, :x6000)
+  var cartridge = Cartridge(with_open_save(save), Condition { save_waits: 7 })
+  with Bus = edit cartridge { send_watched(writes_around(save), save) }
+  expect cartridge.meter.writes == 7
+}
