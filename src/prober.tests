@@ -108,8 +108,10 @@ test "finding the scheme adds few cycles to those that read the pages" (scheme: 
 }
 
 test "a register that's out of reach costs no more cycles than a lone bank" {
-  save = Save { at: :x2000, gate: :always_open }
-  expect_few_extra_cycles(Scheme { ..boards.keyed, fixed_bank: :first, save })
+  (span, at) = each((scheme.Span.x2000, Region.x2000), (:x6000, :x6000))
+  register = Register { ..boards.by_data, at: span }
+  save = Save { at, gate: :always_open }
+  expect_few_extra_cycles(Scheme { banks: 4, fixed_bank: :first, register, save })
 }
 
 test "a quick dump skips the mirrors, and doesn't call itself complete" {

@@ -38,17 +38,18 @@ pub fn send_watched(sent: Probe, open_save: Region?) {
   }
 
   save = open_save else return sent.send()
-  hits = sent.writes
-    .filter(write => could_stray(bus.region_of(write.address), save))
-    .map(write => Write { ..write, address: landing(write, save) })
-  originals = read_under(hits)
+  addresses = landings(sent.writes, save)
+  originals = read_each(addresses)
   sent.send()
-  for i, now in read_under(hits) {
+  for i, now in read_each(addresses) {
     if now == originals[i] { continue }
 
     // If no write of ours explains the change, it's a read that was wrong.
-    address = hits[i].address
-    if not hits.has(Write { address, value: now }) { fail reader.Unsteady { address } }
+    address = addresses[i]
+    if not sent.writes.any(write => landing(write, save) == address and write.value == now) {
+      fail reader.Unsteady { address }
+    }
+
     fail Strayed { address, original: originals[i], is_put_back: put_back(address, originals[i]) }
   }
 }
@@ -62,13 +63,29 @@ spec fn are_landings_read(writes: [Write], save: Region) -> Bool {
   }
 }
 
-fn read_under(hits: [Write]) -> List<u8> {
+// Writes to different regions often share an offset, and each address is listed once.
+fn landings(writes: [Write], save: Region) -> List<u16> {
+  claim every write in writes {
+    if could_stray(bus.region_of(write.address), save) { result.has(landing(write, save)) }
+  }
+
+  var addresses = List<u16>()
+  for write in writes {
+    if could_stray(bus.region_of(write.address), save) {
+      addresses.push_unique(landing(write, save))
+    }
+  }
+
+  addresses
+}
+
+fn read_each(addresses: [u16]) -> List<u8> {
   claim if succeeds {
-    result.size == hits.size and every i, hit in hits { was_read(hit.address, result[i]) }
+    result.size == addresses.size and every i, address in addresses { was_read(address, result[i]) }
   }
 
   var bytes = List<u8>()
-  for hit in hits { bytes.push(reader.read_byte(hit.address, bus.slowest)) }
+  for address in addresses { bytes.push(reader.read_byte(address, bus.slowest)) }
   bytes
 }
 
