@@ -1,10 +1,14 @@
 // Checks every contact with slow reads alone, since a write over a dirty one could land anywhere.
-import ./bus { AddressBit, Bus, Pin, Pull }
+import ./bus { AddressBit, Bus, DataBit, Pin, Pull }
 import ./reader { Reading }
 
 // A contact that's open on 5% of cycles gets through this many trials about twice in a million
 // runs.
 const trials = 256
+
+// A pin that spoils this many of another's trials is sure to fail its own, so it can be left to
+// them.
+const many_misreads = 32
 
 pub type Fault = no_answer | suspect(List<Pin>)
 
@@ -31,30 +35,51 @@ fn suspect_data_pins() -> List<Pin> {
 }
 
 fn suspect_address_pins() -> List<Pin> {
-  var suspects = List<Pin>(), readings = Map<u16, Reading>()
+  var suspects = Set<Pin>(), survey = Survey {}
   for bit in 0..16 {
-    is_sound = find_witness(bit, edit readings) is some(witness) and witness.is_steady()
-    if not is_sound { suspects.push(:address(bit)) }
+    witness = survey.find_witness(bit) else {
+      suspects.add(:address(bit))
+      continue
+    }
+
+    misreads = witness.misreads()
+    if misreads.is_empty() { continue }
+
+    survey.unsteady_at = witness.address
+    var culprits = survey.culprits(witness, misreads)
+    if misreads.size >= many_misreads { culprits.retain(pin => pin == :address(bit)) }
+    suspects.extend(culprits)
   }
 
-  suspects
+  if suspects.is_empty() and survey.unsteady_at is some(address) {
+    fail reader.Unsteady { address }
+  }
+
+  bus.pins.filter(pin => suspects.has(pin))
 }
+
+// What's been read so far, and a place where reads disagreed, if any did.
+data Survey { readings: Map<u16, Reading> = Map(), unsteady_at: u16? = none }
 
 // A read with one address pin low, which would give another value if that pin were open.
 data Witness { address: u16, pull: Pull, expected: u8 }
 
-// Returns none if the pin never makes a difference, or if its reads are unsteady. The first pair
-// that's tried has every other pin high, so that another pin's dirt can't be blamed on this one.
-fn find_witness(bit: AddressBit, edit readings: Map<u16, Reading>) -> Witness? {
+// Returns none if the pin never makes a difference. The first pair that's tried has every other pin
+// high, and the pull is chosen so that no data pin gives the same value. A misread then has just
+// one explanation.
+fn Survey.find_witness(edit self, bit: AddressBit) -> Witness? {
   pin = u16(1) << bit
   for offset in reader.scattered_offsets {
     for region in [bus.fixed_region, bus.window] {
       address = region.address(offset) & ~pin
-      low = cached_read(address, edit readings)
-      high = cached_read(address | pin, edit readings)
+      low = @reading(address)
+      high = @reading(address | pin)
       for pull in Pull.all {
-        expected = try level(low, pull)
-        if expected != try level(high, pull) { return Witness { address, pull, expected } }
+        (some(expected), some(if_open)) = (level(low, pull), level(high, pull)) else continue
+        witness = Witness { address, pull, expected }
+        if if_open == expected or witness.is_mimicked_by_data_pin(if_open) { continue }
+        if @reads_the_same_again(address) { return witness }
+        break
       }
     }
   }
@@ -62,8 +87,44 @@ fn find_witness(bit: AddressBit, edit readings: Map<u16, Reading>) -> Witness? {
   none
 }
 
-fn cached_read(address: u16, edit readings: Map<u16, Reading>) -> Reading {
-  readings.get_or_insert_by(address, () => reader.read(address, bus.slowest))
+// Every pin that could have caused one of these misreads by itself. A contact that seldom drops out
+// is as likely to do so during another pin's trial as during its own.
+fn Survey.culprits(edit self, witness: Witness, misreads: [u8]) -> List<Pin> {
+  var culprits = List<Pin>()
+  for pin in bus.pins {
+    if_open = match pin {
+      :address(bit) => level(@reading(witness.address | (u16(1) << bit)), witness.pull)
+      :data(bit) => witness.with_data_open(bit)
+    }
+
+    if if_open is some(byte) and misreads.has(byte) { culprits.push(pin) }
+  }
+
+  culprits
+}
+
+// In a long search, two dropouts in a row can pass for a difference.
+fn Survey.reads_the_same_again(edit self, address: u16) -> Bool {
+  first = @readings.swap_remove(address)
+  if @reading(address) == first { return true }
+
+  @unsteady_at = address
+  false
+}
+
+// Tries again while the two pulls disagree, since that doesn't say which pin is at fault.
+fn Survey.reading(edit self, address: u16) -> Reading {
+  if @readings.get(address) is some(known) { return known }
+
+  var reading = reader.read(address, bus.slowest)
+  for _ in 0..trials {
+    if reading is :byte(_) | :silent { break }
+    @unsteady_at = address
+    reading = reader.read(address, bus.slowest)
+  }
+
+  @readings[address] = reading
+  reading
 }
 
 // What a single read gives where this reading was taken, or none if that varies.
@@ -75,12 +136,22 @@ fn level(reading: Reading, pull: Pull) -> u8? {
   }
 }
 
-fn Witness.is_steady(self) -> Bool {
+fn Witness.with_data_open(self, bit: DataBit) -> u8 {
+  @pull.applied_to(@expected, undriven: u8(1) << bit)
+}
+
+fn Witness.is_mimicked_by_data_pin(self, misread: u8) -> Bool {
+  any bit in 0..8 { @with_data_open(bit) == misread }
+}
+
+fn Witness.misreads(self) -> List<u8> {
+  var misreads = List<u8>()
   for _ in 0..trials {
-    if slow_read(@address, @pull) != @expected { return false }
+    byte = slow_read(@address, @pull)
+    if byte != @expected { misreads.push(byte) }
   }
 
-  true
+  misreads
 }
 
 fn slow_read(address: u16, pull: Pull) -> u8 { Bus.read(address, bus.slowest, pull) }

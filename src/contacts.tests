@@ -1,4 +1,5 @@
-import ./boards
+import ./boards { Fill, padded_image }
+import ./glitches { Dropout, Glitchy }
 import ./image { Image }
 import ./scheme { Scheme }
 import ./sim/cartridge { Cartridge, Condition, Dirt }
@@ -26,6 +27,57 @@ test "a dirty or dead pin is named, and no other" {
     [pin],
     each(5.0, 50.0, 95.0, 100.0),
   ) fails Fault.suspect([pin])
+}
+
+// Returns the pins that the check names. It may pass, or stop without naming any.
+fn named_by_check() -> List<Pin> {
+  check() catch e {
+    if e is Fault(:suspect(pins)) { return pins }
+  }
+
+  []
+}
+
+fn named_with(image: Image, dirt: Dirt, noise_seed: Int) -> List<Pin> {
+  with Bus = Cartridge(image, Condition { dirt: [dirt], noise_seed }) { named_by_check() }
+}
+
+test "a contact that seldom drops out never gets another pin named" {
+  dirt = Dirt { pin: bus.pins[each(0..24)], percent: each(0.1, 1.0) }
+  image = random_image(boards.keyed)
+  verdicts = List.filled_by(40, seed => named_with(image, dirt, seed))
+  expect verdicts.all(named => named == [] or named == [dirt.pin]) and verdicts.has([dirt.pin])
+}
+
+test "on a padded ROM too, the dirty pin is among any that are named" (
+  scheme: Scheme,
+  fills: List<Fill>,
+  pin: Pin,
+  seed: Int,
+) {
+  image = padded_image(scheme, fills, seed: seed)
+  for percent in [0.1, 1.0, 5.0, 50.0, 100.0] {
+    named = named_with(image, Dirt { pin, percent }, seed)
+    expect named.has(pin) or (named == [] and percent < 5.0)
+  }
+}
+
+test "a long search of a padded ROM isn't fooled into leaving out the dirty pin" {
+  set_time_limit(120s)
+  image = padded_image(boards.keyed, [])
+  dirt = Dirt { pin: :address(13), percent: each(0.3, 99.0) }
+  for seed in 0..100 {
+    named = named_with(image, dirt, seed)
+    expect named.has(dirt.pin) or (named == [] and dirt.percent < 5.0)
+  }
+}
+
+test "a dropout that can't be put down to any pin still fails the check" {
+  // The data pins' trials are over, and this is the first read of the search for a witness.
+  dropout = Dropout { pin: :address(0), on: :read(2 * trials) }
+  with Bus = Glitchy(random_image(boards.keyed), dropout) {
+    expect check() fails reader.Unsteady { address: 0xfffe }
+  }
 }
 
 test "several dirty pins are all named" {

@@ -41,7 +41,7 @@ test "a dump has the cartridge's contents, and describes its board" with scenari
       banks  fixed  register   loaded from  past the end  save
       4      last   2000-3FFF  data pins    silent        6000-7FFF (key)
 
-      87,534 bus cycles, including 74 writes, took 319,652 ticks.
+      87,566 bus cycles, including 74 writes, took 319,908 ticks.
 
       """
     expect run_command("dump cart -o out") == CommandResult { stdout }
