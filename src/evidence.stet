@@ -4,7 +4,7 @@ import ./content { Content }
 import ./image { Image }
 import ./probe { Probe }
 import ./reader
-import ./scheme { Page, Scheme, catalog }
+import ./scheme { Latches, Page, Scheme, catalog }
 
 // What a region showed after a probe.
 pub data Sighting { probe: Probe, region: Region, content: Content }
@@ -74,6 +74,11 @@ pub fn Evidence.record(edit self, sighting: Sighting) {
 
 // The first look at the cartridge settles this, so by the first write all the schemes agree on it.
 pub fn Evidence.open_save(self) -> Region? {
+  claim match result {
+    some(at) => any scheme in @remaining { scheme.exposes_save(Latches {}, at) }
+    none => every scheme in @remaining { scheme.save?.gate != :always_open }
+  }
+
   @remaining.first_where(scheme => scheme.save?.gate == :always_open)?.save?.at
 }
 
@@ -104,14 +109,22 @@ pub fn Evidence.whole_page(self, scheme: Scheme, page: Page) -> read PageBytes? 
   none
 }
 
+pub spec fn is_read_from(image: Image, sightings: [Sighting]) -> Bool {
+  (every bank, bytes in image.banks { was_read_whole(sightings, image.scheme, :bank(bank), bytes) })
+    and if image.save is some(save) { was_read_whole(sightings, image.scheme, :save, save) }
+}
+
+// If what was seen is true, the real scheme's image is the cartridge, byte for byte.
+pub proof fn the_real_image_is_exact(real: Image, dumped: Image, sightings: [Sighting]) {
+  require every sighting in sightings { is_true_of(sighting, real) }
+  require dumped.scheme == real.scheme, is_read_from(dumped, sightings)
+  claim dumped == real
+}
+
 // Returns what the chips hold under this scheme, or none until all of it has been read. No page is
 // ever filled in from another that has the same fingerprint.
 pub fn Evidence.image(self, scheme: Scheme) -> Image? {
-  claim if result is some(image) {
-    image.scheme == scheme and every bank, bytes in image.banks {
-      was_read_whole(@sightings, scheme, :bank(bank), bytes)
-    }
-  }
+  claim if result is some(image) { image.scheme == scheme and is_read_from(image, @sightings) }
 
   var banks = List<PageBytes>()
   for bank in 0..scheme.banks { banks.push(try @whole_page(scheme, :bank(bank))) }

@@ -2,7 +2,7 @@
 import ./bus { Bus, Region, Waits }
 import ./contacts
 import ./content { Content, Sample }
-import ./evidence { Evidence, Sighting }
+import ./evidence { Evidence, Sighting, is_read_from }
 import ./image { Image }
 import ./planner { Step }
 import ./probe { Probe }
@@ -10,7 +10,12 @@ import ./reader
 import ./stray
 
 // `image` follows the simplest scheme that fits, and holds every page that was read in full.
-pub data Dump { waits: Waits, evidence: Evidence, image: Image }
+pub type Dump {
+  pub readonly waits: Waits,
+  pub readonly evidence: Evidence,
+  pub readonly image: Image,
+}
+  claim @evidence.remaining.first() == @image.scheme and is_read_from(@image, @evidence.sightings)
 
 pub data NoSchemeFits {}
 
@@ -22,6 +27,13 @@ pub type Coverage = every_scheme | simplest_scheme
 pub fn dump(coverage: Coverage = :every_scheme) -> Dump {
   claim never uses Bus.write except [carry_out]
   claim before carry_out { contacts.check returned _ }
+
+  // The evidence is just what was seen.
+  claim if succeeds {
+    every sighting in result.evidence.sightings { was_seen(sighting) }
+  }
+
+  claim if succeeds { are_all_kept(result.evidence) }
 
   contacts.check()
   waits = reader.find_speed(bus.fixed_region)
@@ -53,6 +65,17 @@ pub fn dump(coverage: Coverage = :every_scheme) -> Dump {
   Dump { waits, evidence, image }
 }
 
+spec fn was_seen(sighting: Sighting) -> Bool {
+  Sighting { probe, region, content } = sighting
+  look(probe, region) returned content
+}
+
+spec fn are_all_kept(evidence: Evidence) -> Bool {
+  every look(probe, region) returned content {
+    evidence.sightings.has(Sighting { probe, region, content })
+  }
+}
+
 // With no scheme left, every probe would pass for harmless.
 spec fn is_safe(sent: Probe, evidence: Evidence) -> Bool {
   evidence.remaining.size > 0 and probe.is_safe_under_all(sent, evidence.remaining)
@@ -63,11 +86,30 @@ fn carry_out(step: Step, depth: Depth, waits: Waits, edit evidence: Evidence) {
   claim before Probe.send(sent) { sent == step.probe }
   claim never uses Bus.write except [stray.send_watched]
   claim if succeeds { is_safe(step.probe, evidence) }
+  claim every sighting in evidence.sightings {
+    (old evidence).sightings.has(sighting) or was_seen(sighting)
+  }
+
+  claim every sighting in (old evidence).sightings { evidence.sightings.has(sighting) }
+  claim are_all_kept(evidence)
 
   for region in step.regions {
     content = look(step.probe, region, depth, waits, evidence)
     evidence.record(Sighting { probe: copy step.probe, region, content })
     if evidence.remaining.is_empty() { fail NoSchemeFits {} }
+  }
+}
+
+// Both pulls gave each of these bytes at its own address, or else the region never answered.
+spec fn is_confirmed(region: Region, content: Content) -> Bool {
+  match content {
+    :silent => reader.answers(region) returned false and reader.answers never returned true
+    :sampled(samples) => every sample in samples {
+      reader.both_pulls_gave(region.address(sample.offset), sample.byte)
+    }
+    :whole(bytes) => every offset, byte in bytes {
+      reader.both_pulls_gave(region.address(offset), byte)
+    }
   }
 }
 
@@ -80,6 +122,18 @@ fn look(
   rom_waits: Waits,
   evidence: Evidence,
 ) -> Content {
+  claim before stray.send_watched(probe, open_save) {
+    probe == sent and open_save == evidence.open_save()
+  }
+
+  claim before reader.answers { stray.send_watched returned _ }
+  claim before reader.skim { stray.send_watched returned _ }
+  claim before reader.confirm {
+    after reader.skim returned _ { stray.send_watched returned _ }
+  }
+
+  claim if succeeds { is_confirmed(region, result) }
+
   open_save = evidence.open_save()
   stray.send_watched(sent, open_save)
   if not reader.answers(region) {
@@ -94,6 +148,7 @@ fn look(
   bytes = reader.skim(region, offsets, waits)
   stray.send_watched(sent, open_save)
   reader.confirm(region, offsets, waits, bytes)
+  prove every i, offset in reader.every_offset { offset == i }
 
   match depth {
     :whole => :whole(bytes)

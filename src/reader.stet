@@ -61,6 +61,11 @@ fn is_reliable(address: u16, waits: Waits) -> Bool {
 
 // Only the slowest read can tell a silent region from a slow chip.
 pub fn answers(region: Region) -> Bool {
+  claim if succeeds and not result {
+    Bus.read(region.start, bus.slowest, :up) returned 0xff
+      and Bus.read(region.start, bus.slowest, :down) returned 0
+  }
+
   match read(region.start, bus.slowest) {
     :byte(_) => true
     :silent => false
@@ -74,8 +79,12 @@ pub fn read_byte(address: u16, waits: Waits) -> u8 {
   byte
 }
 
-pub spec fn was_read(address: u16, pull: Pull, byte: u8) -> Bool {
+spec fn was_read(address: u16, pull: Pull, byte: u8) -> Bool {
   Bus.read(address, _, pull) returned byte
+}
+
+pub spec fn both_pulls_gave(address: u16, byte: u8) -> Bool {
+  was_read(address, :up, byte) and was_read(address, :down, byte)
 }
 
 spec fn were_read(region: Region, offsets: [Offset], pull: Pull, bytes: [u8]) -> Bool {
