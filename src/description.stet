@@ -21,9 +21,21 @@ pub data Description {
 
 pub Description is Json
 
+// Any two banks that share a group were both read in full, and every byte was the same.
+spec fn has_only_true_copies(candidate: Candidate, evidence: Evidence) -> Bool {
+  every group in candidate.identical_banks {
+    any bytes: PageBytes {
+      every bank in group {
+        was_read_whole(evidence.sightings, candidate.scheme, :bank(bank), bytes)
+      }
+    }
+  }
+}
+
 pub fn describe(dump: Dump) -> Description {
   claim result.candidates.size == dump.evidence.remaining.size
   claim every i, candidate in result.candidates { candidate.scheme == dump.evidence.remaining[i] }
+  claim every candidate in result.candidates { has_only_true_copies(candidate, dump.evidence) }
   claim result.is_complete == dump.evidence.is_complete()
 
   Description {
@@ -40,10 +52,16 @@ fn contents_of(bytes: [u8]) -> Contents {
 }
 
 fn candidate_for(evidence: Evidence, scheme: Scheme) -> Candidate {
-  claim result.scheme == scheme
+  claim result.scheme == scheme and has_only_true_copies(result, evidence)
 
   var groups = Map<Bank, List<Bank>>()
   for bank in 0..scheme.banks {
+    invariant every first, group in groups {
+      evidence.whole_page(scheme, :bank(first)) is some(bytes) and every member in group {
+        was_read_whole(evidence.sightings, scheme, :bank(member), bytes)
+      }
+    }
+
     if earlier_copy(evidence, scheme, bank) is some(first) {
       groups.get_or_insert(first, [first]).push(bank)
     }
@@ -63,6 +81,11 @@ fn earlier_copy(evidence: Evidence, scheme: Scheme, bank: Bank) -> Bank? {
       was_read_whole(evidence.sightings, scheme, :bank(bank), bytes)
         and was_read_whole(evidence.sightings, scheme, :bank(earlier), bytes)
     }
+  }
+
+  claim if result is some(earlier) {
+    evidence.whole_page(scheme, :bank(earlier)) is some(bytes)
+      and was_read_whole(evidence.sightings, scheme, :bank(bank), bytes)
   }
 
   bytes = try evidence.whole_page(scheme, :bank(bank))

@@ -150,7 +150,54 @@ pub fn Evidence.unread_pages(self, scheme: Scheme) -> List<Page> {
   unread
 }
 
+spec fn was_read(sightings: [Sighting], scheme: Scheme, page: Page) -> Bool {
+  any sighting in sightings {
+    sighting.page(scheme) == page and sighting.content is :whole(_)
+  }
+}
+
+pub spec fn was_all_read(sightings: [Sighting], scheme: Scheme) -> Bool {
+  (every bank in 0..scheme.banks { was_read(sightings, scheme, :bank(bank)) })
+    and (scheme.save is none or was_read(sightings, scheme, :save))
+}
+
+// The files follow the simplest scheme, which may not be the real one. They still leave nothing
+// out.
+pub proof fn no_page_is_lost(real: Image, dumped: Image, sightings: [Sighting]) {
+  require every sighting in sightings { is_true_of(sighting, real) }
+  require was_all_read(sightings, real.scheme)
+  require fits(dumped.scheme, sightings), is_read_from(dumped, sightings)
+  claim every bank in real.banks { holds(dumped, bank) }
+  claim if real.save is some(save) { holds(dumped, save) }
+
+  prove every sighting in sightings {
+    if sighting.content is :whole(bytes) { holds(dumped, bytes) }
+  } by {
+    page_is_kept(dumped, sightings, sighting)
+  }
+
+  prove every i, bank in real.banks { holds(dumped, bank) } by {
+    prove was_read(sightings, real.scheme, :bank(i))
+  }
+}
+
+spec fn holds(image: Image, bytes: PageBytes) -> Bool {
+  image.banks.has(bytes) or image.save == bytes
+}
+
+proof fn page_is_kept(dumped: Image, sightings: [Sighting], sighting: Sighting) {
+  require fits(dumped.scheme, sightings), is_read_from(dumped, sightings), sightings.has(sighting)
+  claim if sighting.content is :whole(bytes) { holds(dumped, bytes) }
+
+  if sighting.content is :whole(bytes) and sighting.page(dumped.scheme) is some(:bank(bank)) {
+    prove was_read_whole(sightings, dumped.scheme, :bank(bank), dumped.banks[bank])
+    prove dumped.banks[bank] == bytes
+  }
+}
+
 // Whether all of the cartridge has been read, whichever of the remaining schemes is the real one.
 pub fn Evidence.is_complete(self) -> Bool {
+  claim result == every scheme in @remaining { was_all_read(@sightings, scheme) }
+
   @remaining.all(scheme => @unread_pages(scheme).is_empty())
 }

@@ -46,6 +46,19 @@ fn make(folder: Path, seed: Int) {
 }
 
 fn dump(folder: Path, out: Path, coverage: Coverage) -> Exit {
+  // What's saved and printed is what was found.
+  claim before description.describe(found) {
+    last prober.dump returned latest and identical(found, latest)
+  }
+
+  claim before folders.save_dump(_, image, board) {
+    any description.describe(found) returned described {
+      image == found.image and board == described
+    }
+  }
+
+  claim before report.report(board) { description.describe returned board }
+
   var cartridge = folders.load_cartridge(folder) catch e {
     fail Failure { exit: :bad_input, message: "{e}" }
   }
@@ -108,6 +121,19 @@ fn run(command: Command) -> Exit {
 }
 
 fn main() -> u8 {
+  // A dump exits with 0 only if it was saved, and all was read under every scheme that fits.
+  claim if result == 0 {
+    every prober.dump returned found { found.evidence.is_complete() }
+  }
+
+  claim if result == 0 { prober.dump never failed and folders.save_dump never failed }
+  claim if result == 0 { prober.dump never called or folders.save_dump returned _ }
+
+  // One that's saved exits with 4 just when it may be incomplete.
+  claim every folders.save_dump(_, _, board) returned _ {
+    result == if board.is_complete { 0 } else { 4 }
+  }
+
   command = cli.read<Command>("prober") catch e { return cli.report(e) }
   run(command).code catch failure {
     io.report(failure.exit.code, "prober: {system.unquoted_line(failure.message)}")

@@ -1,5 +1,7 @@
+import json
 import server/scenarios { CommandResult, read_file, read_file_bytes, run_command, write_file }
 import ./boards
+import ./description { Description }
 
 const keyed_json = `"banks": 4, "fixed_bank": "last", "register": {"at": "2000-3FFF", "source": "data_pins", "past_end": "silent"}`
 
@@ -48,6 +50,22 @@ test "a dump has the cartridge's contents, and describes its board" with scenari
     for name in ["rom.bin", "save.bin"] {
       expect read_file_bytes("out/{name}") == read_file_bytes("cart/{name}")
     }
+  })
+}
+
+test "board.json and the report give the identical banks, and no others" with scenarios {
+  with_cartridge(cartridge_json(), () => {
+    var image = boards.padded_image(boards.keyed, [:unused, :unused, :unused])
+    image.banks[1][4000] = 0xfe
+    write_file("cart/rom.bin", image.rom())
+    outcome = run_command("dump cart -o out")
+    expect outcome.exit_code == 0 and outcome.stdout.contains("Identical banks  0 = 2\n\n")
+    expect read_file_bytes("out/rom.bin") == image.rom()
+
+    board = json.decode<Description>(read_file("out/board.json") else panic("it wasn't saved"))
+    expect board.is_complete
+      and board.candidates.map(candidate => candidate.scheme) == [boards.keyed]
+    expect board.candidates[0].identical_banks == [[0, 2]]
   })
 }
 

@@ -48,3 +48,4 @@ test "the catalog has every scheme once" (scheme: Scheme) {
 // 18 wirings of a register, 9 sizes and endings, 2 fixed banks and 11 saves, and then 2 boards with
 // no register and 7 saves.
 expect catalog.size == 18 * 9 * 2 * 11 + 2 * 7
+expect Set.of(catalog).size == catalog.size
