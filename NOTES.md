@@ -1,6 +1,7 @@
 # Notes
 
 ## Open questions
+- Rule 1 can't be kept outright on one kind of board. If the save is always open, one dropout of A13 or A14 moves a write for a lower region onto it, and such writes are the only way to find or load a register there. They're still made, and a byte that's hit is put back at once, so the save is briefly changed. Should they be refused instead? Then those boards would give only two banks and exit with 4, even over clean contacts.
 - SPEC.md gives no console, so this project invents one, with a catalog of boards. The rules below hold for a board in that catalog. Should it have others, such as a register that's loaded a bit at a time?
 - "Few slow bus cycles" pulls against "a full byte comparison": to be sure that a small ROM is mirrored, every mirror has to be read. A dump reads them all unless it's given `--quick`, since a lost bank is worse than a slow run. Is that the right default?
 
@@ -14,7 +15,10 @@
 
 ## Other rules
 - When several schemes fit, rom.bin and save.bin follow the simplest: the fewest banks, then no register, then no save.
-- An address pin that never makes a difference counts as dirty, so a wholly blank ROM is refused. On a mostly blank ROM, a dirty pin may get clean ones named beside it.
+- An address pin that never makes a difference counts as dirty, so a wholly blank ROM is refused.
+- A dirty pin may get clean ones named beside it, if they'd cause the same misread. That's common on a padded ROM, and rare on a full one.
+- A miss is never retried at a slower speed. Once a chip has been timed, any miss in its bytes stops the dump with 1. The message gives an address if no pin can be named.
+- If a write strays onto the save, the message gives the address and the byte that was there, and says whether it was put back.
 - Address pins are checked only once the data pins have passed.
 - A board with no register and a save that's always open exits with 4, since a register at the save's addresses can't safely be ruled out.
 - `make` and `dump` never replace a folder, and a new one appears whole or not at all.

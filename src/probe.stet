@@ -1,4 +1,4 @@
-// A probe is a reset followed by some writes. Nothing else ever writes to the cartridge.
+// A probe is a reset followed by some writes. The only other write is `stray.put_back`.
 import ./bus { Bus, Pin, Region, Write }
 import ./scheme { Latches, Page, Scheme }
 
