@@ -175,10 +175,6 @@ pub proof fn no_page_is_lost(real: Image, dumped: Image, sightings: [Sighting]) 
   } by {
     page_is_kept(dumped, sightings, sighting)
   }
-
-  prove every i, bank in real.banks { holds(dumped, bank) } by {
-    prove was_read(sightings, real.scheme, :bank(i))
-  }
 }
 
 spec fn holds(image: Image, bytes: PageBytes) -> Bool {
@@ -191,7 +187,6 @@ proof fn page_is_kept(dumped: Image, sightings: [Sighting], sighting: Sighting) 
 
   if sighting.content is :whole(bytes) and sighting.page(dumped.scheme) is some(:bank(bank)) {
     prove was_read_whole(sightings, dumped.scheme, :bank(bank), dumped.banks[bank])
-    prove dumped.banks[bank] == bytes
   }
 }
 

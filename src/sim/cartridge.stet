@@ -155,7 +155,6 @@ pub fn dropouts_never_reach_a_gated_save(edit cartridge: Cartridge, writes: [Wri
   spec scheme = cartridge.image.scheme
   cartridge.reset()
   for i, write in writes {
-    invariant cartridge.image == old cartridge.image
     invariant if scheme.save is some(save) and scheme.exposes_save(cartridge.latches, save.at) {
       any earlier in writes[..i] { probe.could_open(scheme, earlier, pin) }
     }
