@@ -1,7 +1,7 @@
 # Notes
 
 ## Open questions
-- Rule 1 can't be kept outright on one kind of board. If the save is always open, one dropout of A13 or A14 moves a write for a lower region onto it, and such writes are the only way to find or load a register there. They're still made, and a byte that's hit is put back at once, so the save is briefly changed. Should they be refused instead? Then those boards would give only two banks and exit with 4, even over clean contacts.
+- Rule 1 can't be kept outright on one kind of board. If the save is always open, one dropout of A13 or A14 moves a write for a lower region onto it, and such writes are the only way to find or load a register there. They're still made, and a byte that's hit is put back at once, so the save is briefly changed. Should they be refused instead? Then a board with such a register would give only two banks and exit with 4, even over clean contacts.
 - SPEC.md gives no console, so this project invents one, with a catalog of boards. The rules below hold for a board in that catalog. Should it have others, such as a register that's loaded a bit at a time?
 - "Few slow bus cycles" pulls against "a full byte comparison": to be sure that a small ROM is mirrored, every mirror has to be read. A dump reads them all unless it's given `--quick`, since a lost bank is worse than a slow run. Is that the right default?
 
