@@ -40,3 +40,17 @@ pub fn padded_image(
   if edit image.save is some(save) { save[save_fill.used..].fill(0xff) }
   image
 }
+
+// A little code at the start of each bank and a few vectors at its end, and a save that has just
+// three small counters. Few of its reads show that a low address pin has dropped out.
+pub fn sparse_image() -> Image {
+  save = Save { at: :x6000, gate: :always_open }
+  var image = random_image(Scheme { ..keyed, banks: 2, save })
+  for edit bank in image.banks { bank[20..0x1ffa].fill(0xff) }
+  if edit image.save is some(bytes) {
+    bytes.fill(0)
+    for (offset, counter) in [(0, 2), (1, 3), (7, 7)] { bytes[offset] = u8(counter) }
+  }
+
+  image
+}

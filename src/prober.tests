@@ -238,6 +238,18 @@ test "a dirty A14 that passes the check is noticed before the first write" {
   expect cartridge.meter.writes == 0 and cartridge.image == image
 }
 
+// Dumps a cartridge whose A8 is dirty enough to do harm, and clean enough to be overlooked.
+fn try_with_dirty_a8(image: Image, noise_seed: Int) {
+  dirt = Dirt { pin: :address(8), percent: 0.4 }
+  var cartridge = Cartridge(image, Condition { dirt: [dirt], noise_seed })
+  outcome: Dump? = with Bus = edit cartridge { dump() } catch _ { none }
+  expect_no_harm(image, cartridge, outcome)
+}
+
+test "a byte of the save that was misread before a probe isn't overwritten" {
+  try_with_dirty_a8(boards.sparse_image(), noise_seed: 25350)
+}
+
 test "no dropout during a write gets past the register's gate" {
   set_time_limit(120s)
   save = Save { at: :x6000, gate: :register_bit }
