@@ -1,10 +1,10 @@
-// A cartridge with a contact that drops out just once, on a cycle that the test chooses.
+// A cartridge with a contact that drops out just once, on cycles that the test chooses.
 import ./bus { Bus, Pin, Pull, Waits }
 import ./image { Image }
 import ./sim/cartridge { Cartridge }
 
-// Reads and writes are each numbered from 0.
-pub type Cycle = read(Int) | write(Int)
+// Reads and writes are each numbered from 0, and a run counts both together.
+pub type Cycle = read(Int) | write(Int) | run(from: Int, length: Int)
 
 pub data Dropout { pin: Pin, on: Cycle }
 
@@ -16,7 +16,12 @@ pub fn Glitchy.new(image: Image, dropout: Dropout) -> Glitchy {
 
 // Returns the address pins and the data pins that are open.
 fn Glitchy.open_on(self, cycle: Cycle) -> (u16, u8) {
-  if cycle != @dropout.on { return (0, 0) }
+  is_open = match @dropout.on {
+    :run(from, length) => from <= @inner.meter.reads + @inner.meter.writes < from + length
+    :read(_) | :write(_) => cycle == @dropout.on
+  }
+
+  if not is_open { return (0, 0) }
   match @dropout.pin {
     :address(bit) => (u16(1) << bit, 0)
     :data(bit) => (0, u8(1) << bit)

@@ -39,6 +39,24 @@ test "the save survives any one contact, however often it's open" {
   }
 }
 
+// A misread looks like a stray write where it brings or hides the value that's written. So that
+// value is either just at the bytes that are watched, or everywhere else.
+test "the save survives a dropout of any contact, whenever it starts and though it lasts" {
+  save = each(Region.x2000, :x4000, :x6000)
+  (watched, rest) = each((u8(3), u8(0x55)), (0x55, 3))
+  var image = with_open_save(save)
+  image.save = List.filled_by(bus.page_size, offset => if offset < 3 { watched } else { rest })
+  for pin in bus.pins {
+    for from in 0..20 {
+      for length in [1, 2, 3, 4, 8, 16, 64] {
+        var glitchy = Glitchy(image, Dropout { pin, on: :run(from, length) })
+        with Bus = edit glitchy { send_watched(writes_around(save), save) } catch _ {}
+        expect glitchy.inner.image == image
+      }
+    }
+  }
+}
+
 test "over clean contacts, only the probe's own writes are made" {
   save = each(Region.x2000, :x4000, :x6000)
   var cartridge = Cartridge(with_open_save(save), Condition { save_waits: 7 })
