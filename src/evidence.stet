@@ -82,6 +82,29 @@ pub fn Evidence.open_save(self) -> Region? {
   @remaining.first_where(scheme => scheme.save?.gate == :always_open)?.save?.at
 }
 
+pub spec fn was_seen_at_reset(sightings: [Sighting], region: Region, bytes: PageBytes) -> Bool {
+  any sighting in sightings {
+    sighting.probe.writes.is_empty()
+      and sighting.region == region
+      and sighting.content == :whole(bytes)
+  }
+}
+
+// What the region held before anything was written, or none if it was silent.
+pub fn Evidence.first_look(self, region: Region) -> read PageBytes? {
+  claim if result is some(bytes) { was_seen_at_reset(@sightings, region, bytes) }
+
+  for sighting in @sightings {
+    if sighting.probe.writes.is_empty()
+        and sighting.region == region
+        and sighting.content is :whole(bytes) {
+      return bytes
+    }
+  }
+
+  none
+}
+
 fn explains(scheme: Scheme, sighting: Sighting, rivals: [Sighting]) -> Bool {
   page = sighting.page(scheme)
   (page is none) == (sighting.content is :silent)

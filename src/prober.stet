@@ -122,9 +122,7 @@ fn look(
   rom_waits: Waits,
   evidence: Evidence,
 ) -> Content {
-  claim before stray.send_watched(probe, open_save) {
-    probe == sent and open_save == evidence.open_save()
-  }
+  claim before stray.send_watched(probe, known) { probe == sent and identical(known, evidence) }
 
   claim before reader.answers { stray.send_watched returned _ }
   claim before reader.skim { stray.send_watched returned _ }
@@ -134,10 +132,9 @@ fn look(
 
   claim if succeeds { is_confirmed(region, result) }
 
-  open_save = evidence.open_save()
-  stray.send_watched(sent, open_save)
+  stray.send_watched(sent, evidence)
   if not reader.answers(region) {
-    stray.send_watched(sent, open_save)
+    stray.send_watched(sent, evidence)
     if reader.answers(region) { fail reader.Unsteady { address: region.start } }
     return :silent
   }
@@ -146,7 +143,7 @@ fn look(
   waits = if may_be_save { save_waits(region, depth) } else { rom_waits }
   offsets = if depth == :whole { reader.every_offset } else { evidence.fingerprint_offsets }
   bytes = reader.skim(region, offsets, waits)
-  stray.send_watched(sent, open_save)
+  stray.send_watched(sent, evidence)
   reader.confirm(region, offsets, waits, bytes)
   prove every i, offset in reader.every_offset { offset == i }
 

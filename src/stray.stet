@@ -2,8 +2,10 @@
 //
 // An open address pin counts as 1, so a write for 2000 lands at 6000 if A14 drops out. A register
 // at 2000 can't be loaded without that risk. So the bytes that a probe could hit are read before
-// and after it, and one that was hit is put back.
-import ./bus { Bus, Region, Write }
+// and after it, and one that was hit is put back. That's a write to the save too, so it mustn't
+// rest on one reading, which two dropouts in a row can send to another address.
+import ./bus { Bus, PageBytes, Region, Write }
+import ./evidence { Evidence, was_seen_at_reset }
 import ./probe { Probe }
 import ./reader
 
@@ -15,8 +17,8 @@ pub fn could_stray(from: Region, save: Region) -> Bool { (from.start & ~save.sta
 // Where the write lands if it does.
 pub fn landing(write: Write, save: Region) -> u16 { write.address | save.start }
 
-// `open_save` is where the save is, if the board has one that's always open.
-pub fn send_watched(sent: Probe, open_save: Region?) {
+pub fn send_watched(sent: Probe, evidence: Evidence) {
+  spec open_save = evidence.open_save()
   claim before Probe.send(other) { other == sent }
   claim Probe.send.calls.size <= 1
   claim if succeeds { Probe.send called and put_back never called }
@@ -31,30 +33,44 @@ pub fn send_watched(sent: Probe, open_save: Region?) {
     after Probe.send returned _ { are_landings_read(sent.writes, save) }
   }
 
-  // All that's ever put back is the byte that was read there, after it has read as another.
+  // All that's ever put back is the byte that both the first look and a later read found there,
+  // after it has mostly read as another.
   claim before put_back(address, original) {
-    was_read(address, original)
-      and any reader.read_byte(at) returned byte { at == address and byte != original }
+    was_first_seen(evidence, address, original)
+      and was_read(address, original)
+      and any mostly_reads_as(at, byte) returned true { at == address and byte != original }
   }
 
-  save = open_save else return sent.send()
+  save = evidence.open_save() else return sent.send()
   addresses = landings(sent.writes, save)
   originals = read_each(addresses)
+  for i, address in addresses {
+    invariant every j in 0..i { was_first_seen(evidence, addresses[j], originals[j]) }
+
+    if originals[i] != first_seen(evidence, address) { fail reader.Unsteady { address } }
+  }
+
   sent.send()
   for i, now in read_each(addresses) {
     if now == originals[i] { continue }
 
-    // If no write of ours explains the change, it's a read that was wrong.
+    // Unless a write of ours explains the change, and it lasts, it's a read that was wrong.
     address = addresses[i]
-    if not sent.writes.any(write => landing(write, save) == address and write.value == now) {
-      fail reader.Unsteady { address }
-    }
+    is_explained = sent.writes.any(write => landing(write, save) == address and write.value == now)
+    if not is_explained or not mostly_reads_as(address, now) { fail reader.Unsteady { address } }
 
     fail Strayed { address, original: originals[i], is_put_back: put_back(address, originals[i]) }
   }
 }
 
 spec fn was_read(address: u16, byte: u8) -> Bool { reader.read_byte(address) returned byte }
+
+spec fn was_first_seen(evidence: Evidence, address: u16, byte: u8) -> Bool {
+  any bytes: PageBytes {
+    was_seen_at_reset(evidence.sightings, bus.region_of(address), bytes)
+      and bytes[address % bus.page_size] == byte
+  }
+}
 
 spec fn are_landings_read(writes: [Write], save: Region) -> Bool {
   every write in writes {
@@ -87,6 +103,27 @@ fn read_each(addresses: [u16]) -> List<u8> {
   var bytes = List<u8>()
   for address in addresses { bytes.push(reader.read_byte(address, bus.slowest)) }
   bytes
+}
+
+fn first_seen(evidence: Evidence, address: u16) -> u8 {
+  claim was_first_seen(evidence, address, result)
+
+  bytes =
+    evidence.first_look(bus.region_of(address)) else panic("the first look reads an open save")
+  bytes[address % bus.page_size]
+}
+
+// The dump is about to stop either way, so it can afford this many.
+const rereads = 256
+
+// A majority will do, so that a second dirty contact doesn't keep a byte from being put back.
+fn mostly_reads_as(address: u16, byte: u8) -> Bool {
+  var matches = 0
+  for _ in 0..rereads {
+    if reader.read(address, bus.slowest) == :byte(byte) { matches += 1 }
+  }
+
+  matches > rereads / 2
 }
 
 // The pin that dropped out is high in this address, so it can't disturb this write too.

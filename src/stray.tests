@@ -1,4 +1,5 @@
 import ./boards
+import ./evidence { Sighting }
 import ./glitches { Dropout, Glitchy }
 import ./image { Image }
 import ./scheme { Save, Scheme }
@@ -6,6 +7,13 @@ import ./sim/cartridge { Cartridge, Condition, Dirt }
 
 fn with_open_save(at: Region) -> Image {
   boards.padded_image(Scheme { ..boards.keyed, save: Save { at, gate: :always_open } }, [])
+}
+
+// What a dump knows of the save by its first write.
+fn first_look_at(image: Image, save: Region) -> Evidence {
+  var known = Evidence()
+  known.record(Sighting { probe: Probe {}, region: save, content: :whole(copy image.bytes(:save)) })
+  known
 }
 
 // Writes to every region but the save's, each at an offset of its own.
@@ -18,7 +26,7 @@ test "a write that lands on the save is undone and reported" {
   image = with_open_save(:x6000)
   var glitchy = Glitchy(image, Dropout { pin: :address(14), on: :write(1) })
   with Bus = edit glitchy {
-    expect send_watched(writes_around(:x6000), :x6000) fails Strayed {
+    expect send_watched(writes_around(:x6000), first_look_at(image, :x6000)) fails Strayed {
       address: 0x6001,
       original: 0xff,
       is_put_back: true,
@@ -33,8 +41,9 @@ test "the save survives any one contact, however often it's open" {
   image = with_open_save(save)
   dirt = Dirt { pin: bus.pins[each(0..24)], percent: each(10.0, 50.0, 100.0) }
   var cartridge = Cartridge(image, Condition { dirt: [dirt] })
+  known = first_look_at(image, save)
   for _ in 0..50 {
-    with Bus = edit cartridge { send_watched(writes_around(save), save) } catch _ {}
+    with Bus = edit cartridge { send_watched(writes_around(save), known) } catch _ {}
     expect cartridge.image == image
   }
 }
@@ -46,11 +55,12 @@ test "the save survives a dropout of any contact, whenever it starts and though 
   (watched, rest) = each((u8(3), u8(0x55)), (0x55, 3))
   var image = with_open_save(save)
   image.save = List.filled_by(bus.page_size, offset => if offset < 3 { watched } else { rest })
+  known = first_look_at(image, save)
   for pin in bus.pins {
     for from in 0..20 {
       for length in [1, 2, 3, 4, 8, 16, 64] {
         var glitchy = Glitchy(image, Dropout { pin, on: :run(from, length) })
-        with Bus = edit glitchy { send_watched(writes_around(save), save) } catch _ {}
+        with Bus = edit glitchy { send_watched(writes_around(save), known) } catch _ {}
         expect glitchy.inner.image == image
       }
     }
@@ -59,7 +69,11 @@ test "the save survives a dropout of any contact, whenever it starts and though 
 
 test "over clean contacts, only the probe's own writes are made" {
   save = each(Region.x2000, :x4000, :x6000)
-  var cartridge = Cartridge(with_open_save(save), Condition { save_waits: 7 })
-  with Bus = edit cartridge { send_watched(writes_around(save), save) }
+  image = with_open_save(save)
+  var cartridge = Cartridge(image, Condition { save_waits: 7 })
+  with Bus = edit cartridge {
+    send_watched(writes_around(save), first_look_at(image, save))
+  }
+
   expect cartridge.meter.writes == 7
 }
