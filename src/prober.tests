@@ -250,6 +250,10 @@ test "a byte of the save that was misread before a probe isn't overwritten" {
   try_with_dirty_a8(boards.sparse_image(), noise_seed: 25350)
 }
 
+test "padding that two dropouts bring doesn't take the place of a byte of code" {
+  try_with_dirty_a8(boards.sparse_image(), noise_seed: 2739)
+}
+
 test "no dropout during a write gets past the register's gate" {
   set_time_limit(120s)
   save = Save { at: :x6000, gate: :register_bit }
