@@ -222,6 +222,29 @@ test "a contact that seldom drops out ends the dump, or leaves it right" (
   expect_no_harm(image, cartridge, outcome)
 }
 
+// At this rate, 256 trials miss the pin about one time in four.
+test "however a ROM is padded, a slightly dirty offset pin is noticed before the first write" (
+  scheme: Scheme,
+  fills: List<Fill>,
+  has_vectors: Bool,
+  seed: Int,
+) {
+  set_time_limit(120s)
+  var image = padded_image(scheme, fills, seed: seed)
+  if has_vectors {
+    for edit bank in image.banks {
+      bank[0x1ffa..].copy_from([0x10, 0xe0, 0x08, 0xe0, 0x00, 0xe0])
+    }
+  }
+
+  for pin in bus.pins[..13] {
+    condition = Condition { dirt: [Dirt { pin, percent: 0.5 }], noise_seed: seed }
+    var cartridge = Cartridge(image, condition)
+    outcome: Dump? = with Bus = edit cartridge { dump() } catch _ { none }
+    expect outcome is none and cartridge.meter.writes == 0
+  }
+}
+
 test "a dirty A14 that passes the check is noticed before the first write" {
   scheme = Scheme {
     banks: 4,
