@@ -4,6 +4,7 @@ import ./contacts
 import ./content { Content, Sample }
 import ./evidence { Evidence, Sighting, is_read_from }
 import ./image { Image }
+import ./padding
 import ./planner { Step }
 import ./probe { Probe }
 import ./reader
@@ -41,6 +42,7 @@ pub fn dump(coverage: Coverage = :every_scheme) -> Dump {
   // What's in view is read before any write, which also gives most contacts a far longer trial.
   var evidence = Evidence()
   carry_out(Step { probe: Probe {}, regions: Region.all }, :whole, waits, edit evidence)
+  padding.try_hidden_pins(evidence, waits)
 
   loop {
     invariant evidence.remaining.size > 0

@@ -107,6 +107,12 @@ test "finding the scheme adds few cycles to those that read the pages" (scheme: 
   expect_few_extra_cycles(scheme)
 }
 
+test "a ROM with a little code in each bank takes just one more round of trials" {
+  image = boards.sparse_image()
+  reads = dump_of(image).1.reads - dump_of(random_image(image.scheme)).1.reads
+  expect reads < 4096 + 1000
+}
+
 test "a register that's out of reach costs no more cycles than a lone bank" {
   (span, at) = each((scheme.Span.x2000, Region.x2000), (:x6000, :x6000))
   register = Register { ..boards.by_data, at: span }
