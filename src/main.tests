@@ -86,6 +86,14 @@ test "a dump that would have to risk the save says that it may be incomplete" wi
   })
 }
 
+test "banks that are out of reach aren't called identical" with scenarios {
+  board = cartridge_json(save: `"at": "2000-3FFF", "gate": "always_open"`).replace("last", "first")
+  with_cartridge(board, () => {
+    outcome = run_command("dump cart -o out")
+    expect outcome.exit_code == 4 and not outcome.stdout.contains("Identical")
+  })
+}
+
 test "a dirty contact is named, and nothing is saved" with scenarios {
   with_cartridge(cartridge_json(condition: `"dirt": [{"pin": "A9", "percent": 20}]`), () => {
     expect run_command("dump cart -o out") == refusal(1, "clean these contacts and try again: A9")
