@@ -47,6 +47,32 @@ pub fn describe(dump: Dump) -> Description {
   }
 }
 
+// Whichever scheme is the real one, the board lacks one of these banks or has them in one group.
+spec fn are_copies_under_all(candidates: [Candidate], a: Bank, b: Bank) -> Bool {
+  every candidate in candidates {
+    if a < candidate.scheme.banks and b < candidate.scheme.banks {
+      any group in candidate.identical_banks { group.has(a) and group.has(b) }
+    }
+  }
+}
+
+// The groups of banks that can be called identical without naming a scheme.
+pub fn Description.identical_banks(self) -> List<List<Bank>> {
+  claim every group in result {
+    every a in group {
+      every b in group { a == b or are_copies_under_all(@candidates, a, b) }
+    }
+  }
+
+  // Mirrors only have numbers in a larger scheme.
+  widest = @candidates.min_by(candidate => -banks_read(candidate)) else panic("a dump has a scheme")
+  copy widest.identical_banks
+}
+
+fn banks_read(candidate: Candidate) -> Int {
+  candidate.scheme.banks - candidate.unread_pages.count(page => page is :bank(_))
+}
+
 fn contents_of(bytes: [u8]) -> Contents {
   Contents { bytes: bytes.size, crc32: crc.crc32(0, bytes).hex(8) }
 }

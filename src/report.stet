@@ -1,6 +1,6 @@
 // Words a board's description for the terminal.
 import unicode
-import ./description { Candidate, Contents, Description }
+import ./description { Contents, Description }
 import ./scheme { Gate, Scheme, Source }
 
 pub fn report(board: Description) -> Text {
@@ -11,10 +11,7 @@ pub fn report(board: Description) -> Text {
     ["Save", if board.save is some(save) { contents_text(save) } else { "none found" }],
   ]
 
-  // Mirrors only have numbers in a larger scheme.
-  widest =
-    board.candidates.min_by(candidate => -banks_read(candidate)) else panic("a dump has a scheme")
-  for i, group in widest.identical_banks {
+  for i, group in board.identical_banks() {
     facts.push([
       if i == 0 { "Identical banks" } else { "" },
       group.map(bank => "{bank}").join(" = "),
@@ -39,10 +36,6 @@ pub fn report(board: Description) -> Text {
 
 fn contents_text(contents: Contents) -> Text {
   "{contents.bytes / 1024} KiB, CRC-32 {contents.crc32}"
-}
-
-fn banks_read(candidate: Candidate) -> Int {
-  candidate.scheme.banks - candidate.unread_pages.count(page => page is :bank(_))
 }
 
 const columns: List<Text> = ["banks", "fixed", "register", "loaded from", "past the end", "save"]
