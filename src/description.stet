@@ -56,21 +56,38 @@ spec fn are_copies_under_all(candidates: [Candidate], a: Bank, b: Bank) -> Bool 
   }
 }
 
+spec fn are_all_copies(candidates: [Candidate], group: [Bank]) -> Bool {
+  every a in group {
+    every b in group { a == b or are_copies_under_all(candidates, a, b) }
+  }
+}
+
 // The groups of banks that can be called identical without naming a scheme.
 pub fn Description.identical_banks(self) -> List<List<Bank>> {
-  claim every group in result {
-    every a in group {
-      every b in group { a == b or are_copies_under_all(@candidates, a, b) }
+  claim every group in result { are_all_copies(@candidates, group) }
+
+  // Mirrors only have numbers in a larger scheme.
+  widest = @candidates.max_by(candidate => candidate.scheme.banks) else panic("a dump has a scheme")
+  var groups = List<List<Bank>>()
+  for bank in 0..widest.scheme.banks {
+    invariant every group in groups { are_all_copies(@candidates, group) }
+
+    match groups.find_where(group => group.all(other => are_copies(@candidates, other, bank))) {
+      some(at) => groups[at].push(bank)
+      none => groups.push([bank])
     }
   }
 
-  // Mirrors only have numbers in a larger scheme.
-  widest = @candidates.min_by(candidate => -banks_read(candidate)) else panic("a dump has a scheme")
-  copy widest.identical_banks
+  groups.filter(group => group.size > 1)
 }
 
-fn banks_read(candidate: Candidate) -> Int {
-  candidate.scheme.banks - candidate.unread_pages.count(page => page is :bank(_))
+fn are_copies(candidates: [Candidate], a: Bank, b: Bank) -> Bool {
+  claim result == are_copies_under_all(candidates, a, b)
+
+  candidates.all(candidate => {
+    max(a, b) >= candidate.scheme.banks
+      or candidate.identical_banks.any(group => group.has(a) and group.has(b))
+  })
 }
 
 fn contents_of(bytes: [u8]) -> Contents {

@@ -33,3 +33,12 @@ test "mirrors are called identical only if they were read" {
   expect not quick.is_complete and quick.rom == full.rom
   expect quick.candidates.all(candidate => candidate.identical_banks.is_empty())
 }
+
+test "a quick dump calls banks identical only if they are, whichever scheme is the real one" {
+  register = Register { ..boards.by_data, past_end: :mirrored }
+  var image = random_image(Scheme { banks: 4, fixed_bank: :first, register, save: none })
+  for bank in 1..4 { image.banks[bank] = image.banks[0] }
+  image.banks[1][100] ^= 1
+  expect description_of(image, :simplest_scheme).identical_banks() == []
+  expect description_of(image).identical_banks()[1] == [1, 5, 9, 13, 17, 21, 25, 29]
+}
