@@ -69,6 +69,13 @@ test "board.json and the report give the identical banks, and no others" with sc
   })
 }
 
+test "the speed that's reported is slow enough for the save" with scenarios {
+  with_cartridge(cartridge_json(condition: `"rom_waits": 1, "save_waits": 6`), () => {
+    expect run_command("dump cart -o out").stdout.contains("Speed     6 waits per read")
+    expect read_file("out/board.json") is some(board) and board.contains(`"read_waits": 6`)
+  })
+}
+
 test "a cartridge that's made can be dumped" with scenarios {
   scenarios.run(main, autostart: false, () => {
     expect run_command("make cart --seed 1") == CommandResult {}
