@@ -40,7 +40,7 @@ test "any board is identified and read, and keeps its save" (
   set_time_limit(120s)
   image = random_image(scheme, seed)
   (found, _) = dump_of(image, Condition { rom_waits, save_waits, noise_seed: seed })
-  expect found.waits == rom_waits
+  expect found.waits == if scheme.save is none { rom_waits } else { max(rom_waits, save_waits) }
   if not is_out_of_reach(scheme) { expect found.image == image }
 }
 
