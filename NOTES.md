@@ -17,6 +17,7 @@
 - When several schemes fit, rom.bin and save.bin follow the simplest: the fewest banks, then no register, then no save.
 - An address pin that never makes a difference counts as dirty, so a wholly blank ROM is refused.
 - A dirty pin may get clean ones named beside it, if they'd cause the same misread. That's common on a padded ROM, and rare on a full one.
+- The speed that's reported is the slower chip's, so it suits both the ROM and the save. Each is still read at its own.
 - A miss is never retried at a slower speed. Once a chip has been timed, any miss in its bytes stops the dump with 1. The message gives an address if no pin can be named.
 - If a write strays onto the save, the message gives the address and the byte that was there, and says whether it was put back.
 - Address pins are checked only once the data pins have passed.

@@ -12,7 +12,7 @@ import ./stray
 
 // `image` follows the simplest scheme that fits, and holds every page that was read in full.
 pub type Dump {
-  pub readonly waits: Waits,
+  pub readonly waits: Waits,  // The fewest at which every page that was read is reliable.
   pub readonly evidence: Evidence,
   pub readonly image: Image,
 }
@@ -21,6 +21,9 @@ pub type Dump {
 pub data NoSchemeFits {}
 
 type Depth = fingerprint | whole
+
+// The waits that the ROM needs, and that the slowest chip timed so far does.
+data Timing { rom: Waits, slowest_chip: Waits }
 
 // Whose pages are read in full. The simplest scheme's leave out the banks that look like mirrors.
 pub type Coverage = every_scheme | simplest_scheme
@@ -37,19 +40,20 @@ pub fn dump(coverage: Coverage = :every_scheme) -> Dump {
   claim if succeeds { are_all_kept(result.evidence) }
 
   contacts.check()
-  waits = reader.find_speed(bus.fixed_region)
+  rom_waits = reader.find_speed(bus.fixed_region)
+  var timing = Timing { rom: rom_waits, slowest_chip: rom_waits }
 
   // What's in view is read before any write, which also gives most contacts a far longer trial.
   var evidence = Evidence()
-  carry_out(Step { probe: Probe {}, regions: Region.all }, :whole, waits, edit evidence)
-  padding.try_hidden_pins(evidence, waits)
+  carry_out(Step { probe: Probe {}, regions: Region.all }, :whole, edit timing, edit evidence)
+  padding.try_hidden_pins(evidence, timing.rom)
 
   loop {
     invariant evidence.remaining.size > 0
 
     // A fingerprint costs a few dozen cycles and a page costs 16,384, so fingerprints go first.
     while planner.separating_step(evidence) is some(trial) {
-      carry_out(trial, :fingerprint, waits, edit evidence)
+      carry_out(trial, :fingerprint, edit timing, edit evidence)
     }
 
     wanted = match coverage {
@@ -58,13 +62,13 @@ pub fn dump(coverage: Coverage = :every_scheme) -> Dump {
     }
 
     step = planner.reading_step(evidence, evidence.remaining[..wanted]) else break
-    carry_out(step, :whole, waits, edit evidence)
+    carry_out(step, :whole, edit timing, edit evidence)
   }
 
   // A page is out of reach only behind a register that was never written, and then the same board
   // with no register fits too.
   image = evidence.image(evidence.remaining[0]) else panic("the simplest scheme is within reach")
-  Dump { waits, evidence, image }
+  Dump { waits: timing.slowest_chip, evidence, image }
 }
 
 spec fn was_seen(sighting: Sighting) -> Bool {
@@ -83,7 +87,7 @@ spec fn is_safe(sent: Probe, evidence: Evidence) -> Bool {
   evidence.remaining.size > 0 and probe.is_safe_under_all(sent, evidence.remaining)
 }
 
-fn carry_out(step: Step, depth: Depth, waits: Waits, edit evidence: Evidence) {
+fn carry_out(step: Step, depth: Depth, edit timing: Timing, edit evidence: Evidence) {
   proved require is_safe(step.probe, evidence)
   claim before Probe.send(sent) { sent == step.probe }
   claim never uses Bus.write except [stray.send_watched]
@@ -96,7 +100,7 @@ fn carry_out(step: Step, depth: Depth, waits: Waits, edit evidence: Evidence) {
   claim are_all_kept(evidence)
 
   for region in step.regions {
-    content = look(step.probe, region, depth, waits, evidence)
+    content = look(step.probe, region, depth, edit timing, evidence)
     evidence.record(Sighting { probe: copy step.probe, region, content })
     if evidence.remaining.is_empty() { fail NoSchemeFits {} }
   }
@@ -121,7 +125,7 @@ fn look(
   sent: Probe,
   region: Region,
   depth: Depth,
-  rom_waits: Waits,
+  edit timing: Timing,
   evidence: Evidence,
 ) -> Content {
   claim before stray.send_watched(probe, known) { probe == sent and identical(known, evidence) }
@@ -142,7 +146,7 @@ fn look(
   }
 
   may_be_save = evidence.remaining.any(scheme => sent.page_at(scheme, region) == :save)
-  waits = if may_be_save { save_waits(region, depth) } else { rom_waits }
+  waits = if may_be_save { timing.save_waits(region, depth) } else { timing.rom }
   offsets = if depth == :whole { reader.every_offset } else { evidence.fingerprint_offsets }
   bytes = reader.skim(region, offsets, waits)
   stray.send_watched(sent, evidence)
@@ -157,9 +161,10 @@ fn look(
 }
 
 // The save's chip may be slower than the ROM's, but timing it costs more than a fingerprint does.
-fn save_waits(region: Region, depth: Depth) -> Waits {
-  match depth {
-    :fingerprint => bus.slowest
-    :whole => reader.find_speed(region)
-  }
+fn Timing.save_waits(edit self, region: Region, depth: Depth) -> Waits {
+  if depth == :fingerprint { return bus.slowest }
+
+  waits = reader.find_speed(region)
+  @slowest_chip = max(@slowest_chip, waits)
+  waits
 }
