@@ -177,6 +177,12 @@ test "a blank save is found behind any gate, even over a window of unused banks"
   expect found.image == image and found.evidence.is_complete()
 }
 
+test "a save over the window is found even if it looks like every bank" {
+  image =
+    look_alike_image(Scheme { ..boards.keyed, save: Save { at: :x8000, gate: :register_bit } }, [])
+  expect dump_of(image).0.image.save == image.save
+}
+
 test "an unused upper half is part of the ROM, and a quick dump doesn't claim to have read it" {
   scheme = Scheme { banks: 8, fixed_bank: :first, register: mirrored, save: none }
   image = padded_image(scheme, [:stub, :stub, :stub])
