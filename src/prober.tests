@@ -1,6 +1,6 @@
 import ./boards { Fill, padded_image }
 import ./glitches { Dropout, Glitchy }
-import ./scheme { Register, Save, Scheme }
+import ./scheme { PastEnd, Register, Save, Scheme, Source }
 import ./sim/cartridge { Cartridge, Condition, Dirt, Meter }
 import ./sim/mystery { random_image }
 
@@ -140,13 +140,40 @@ fn look_alike_image(scheme: Scheme, marks: [(Bool, Bool)]) -> Image {
   Image { scheme, banks: pages[1..], save: if image.save is none { none } else { pages[0] } }
 }
 
+fn shown_by(image: Image, sent: Probe, region: Region) -> [u8]? {
+  image.bytes(try sent.page_at(image.scheme, region))
+}
+
+// No one write makes the two show different things, wherever it goes and whatever it loads.
+fn expect_same_behavior(dumped: Image, real: Image) {
+  for target in Region.all {
+    for byte in 0..256 {
+      for (low, value) in [(byte, 0), (0, byte)] {
+        sent = Probe { writes: [bus.Write { address: target.address(low), value: u8(value) }] }
+        expect scheme.save_regions.all(
+          region => shown_by(dumped, sent, region) == shown_by(real, sent, region)
+        )
+      }
+    }
+  }
+}
+
 test "look-alike pages lose nothing, and leave the save alone" (
   scheme: Scheme,
   marks: List<(Bool, Bool)>,
   coverage: Coverage,
 ) {
   set_time_limit(120s)
-  _ = dump_of(look_alike_image(scheme, marks), coverage: coverage)
+  image = look_alike_image(scheme, marks)
+  (found, _) = dump_of(image, coverage: coverage)
+  if found.evidence.is_complete() { expect_same_behavior(found.image, image) }
+}
+
+test "the files of a cartridge whose pages are all the same behave as it does" {
+  register = Register { ..boards.by_data, source: each(Source.all), past_end: each(PastEnd.all) }
+  save = Save { at: each(Region.x6000, :x8000), gate: :register_bit }
+  image = look_alike_image(Scheme { ..boards.keyed, banks: 2, register, save }, [])
+  expect_same_behavior(dump_of(image).0.image, image)
 }
 
 test "short banks, unused banks and a blank save are all read" (
