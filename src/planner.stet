@@ -67,7 +67,12 @@ fn Outlook.telling_settings(self) -> List<Setting> {
   unlike_first = banks.first_where(
     bank => @known.get(:bank(bank)) is some(number) and number != @known.get(:bank(0))
   )
-  if unlike_first is some(bank) { bytes.extend([bank, bank | scheme.gate_bit]) }
+  if unlike_first is some(bank) {
+    bytes.extend([bank, bank | scheme.gate_bit])
+  } else if @scheme.register?.past_end == :silent and banks.all(bank => @known.has(:bank(bank))) {
+    // They're all alike, so only the silence past the end can show that.
+    bytes.push(u8(@scheme.banks) | scheme.gate_bit)
+  }
 
   bytes.flat_map(byte => settings_to_load(@scheme, byte)) + settings_to_show(@scheme, :save)
 }

@@ -107,6 +107,10 @@ test "finding the scheme adds few cycles to those that read the pages" (scheme: 
   expect_few_extra_cycles(scheme)
 }
 
+test "a lone bank, which leaves the most schemes, is within that budget too" {
+  expect_few_extra_cycles(scheme.catalog[0])
+}
+
 test "a ROM with a little code in each bank takes just one more round of trials" {
   image = boards.sparse_image()
   reads = dump_of(image).1.reads - dump_of(random_image(image.scheme)).1.reads
