@@ -67,10 +67,11 @@ fn Outlook.telling_settings(self) -> List<Setting> {
   unlike_first = banks.first_where(
     bank => @known.get(:bank(bank)) is some(number) and number != @known.get(:bank(0))
   )
-  if unlike_first is some(bank) {
-    bytes.extend([bank, bank | scheme.gate_bit])
-  } else if @scheme.register?.past_end == :silent and banks.all(bank => @known.has(:bank(bank))) {
-    // They're all alike, so only the silence past the end can show that.
+  if unlike_first is some(bank) { bytes.extend([bank, bank | scheme.gate_bit]) }
+
+  // If the save looks like every bank, only the silence past the end can give it away.
+  looks = Set.of(@scheme.pages().map(page => @known.get(page)))
+  if looks.size == 1 and @known.has(:save) and @scheme.register?.past_end == :silent {
     bytes.push(u8(@scheme.banks) | scheme.gate_bit)
   }
 
