@@ -38,7 +38,9 @@ pub fn send_watched(sent: Probe, evidence: Evidence) {
   claim before put_back(address, original) {
     was_first_seen(evidence, address, original)
       and was_read(address, original)
-      and any mostly_reads_as(at, byte) returned true { at == address and byte != original }
+      and any reader.read_byte(at) returned byte {
+        at == address and byte != original and mostly_reads_as(address, byte) returned true
+      }
   }
 
   save = evidence.open_save() else return sent.send()
