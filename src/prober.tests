@@ -150,6 +150,7 @@ fn shown_by(image: Image, sent: Probe, region: Region) -> [u8]? {
 
 // No one write makes the two show different things, wherever it goes and whatever it loads.
 fn expect_same_behavior(dumped: Image, real: Image) {
+  if dumped == real { return }
   for target in Region.all {
     for byte in 0..256 {
       for (low, value) in [(byte, 0), (0, byte)] {
