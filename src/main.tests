@@ -136,6 +136,19 @@ test "a folder that exists is never replaced" with scenarios {
   })
 }
 
+// The first cycles find this contact, so any other refusal came before them.
+const dirty_d3 = `"rom_waits": 2, "dirt": [{"pin": "D3", "percent": 50}]`
+
+test "an output that's taken or has no parent is refused before any bus cycle" with scenarios {
+  with_cartridge(cartridge_json(condition: dirty_d3), () => {
+    write_file("out/keep.txt", "mine\n")
+    expect run_command("dump cart -o out") == refusal(3, "the dump wasn't saved: it already exists")
+    expect read_file("out/keep.txt") == "mine\n"
+    expect run_command("dump cart -o missing/out")
+      == refusal(3, "the dump wasn't saved: no such file or folder")
+  })
+}
+
 test "a write that strays onto the save is reported, with the byte that it hit" {
   expect stray_text(Strayed { address: 0x6001, original: 0x0c, is_put_back: true })
     == "a write strayed onto the save at 6001, whose byte 0C was put back, so clean the contacts"
