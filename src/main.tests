@@ -1,3 +1,4 @@
+import file_details
 import json
 import server/scenarios { CommandResult, read_file, read_file_bytes, run_command, write_file }
 import ./boards
@@ -146,6 +147,35 @@ test "an output that's taken or has no parent is refused before any bus cycle" w
     expect read_file("out/keep.txt") == "mine\n"
     expect run_command("dump cart -o missing/out")
       == refusal(3, "the dump wasn't saved: no such file or folder")
+  })
+}
+
+// Whatever is in the working folder, and in the one called `folder`.
+fn names_on_disk() -> List<Text> { io.list_names(".") + io.list_names("folder") }
+
+// `make` saves a folder as `dump` does, so it shows which names can be used, and why others can't.
+test "the cartridge is touched only if the output could be saved" with scenarios {
+  out = each("new", "folder", "file", "link", "dangling", "locked")
+    + each("", "/", "/.", "/new", "/new/new")
+
+  with_cartridge(cartridge_json(condition: dirty_d3), () => {
+    write_file("file", "mine")
+    io.make_folders("folder")
+    file_details.make_folder("locked", mode: 0o500)
+    file_details.make_symlink("folder", at: "link")
+    file_details.make_symlink("nowhere", at: "dangling")
+
+    before = names_on_disk()
+    dumped = run_command("dump cart -o {out}")
+    expect names_on_disk() == before
+
+    made = run_command("make {out}")
+    if made.exit_code == 0 {
+      expect dumped == refusal(1, "clean these contacts and try again: D3")
+    } else {
+      stderr = made.stderr.replace("the cartridge", "the dump")
+      expect dumped == CommandResult { exit_code: 3, stderr }
+    }
   })
 }
 
