@@ -14,6 +14,7 @@
 4. A byte that came too late, or over a dirty data contact, never gets into my dump.
 5. Nothing is written to my cartridge until its contacts have passed their check.
 6. If part of my cartridge may not have been read, I'm told.
+7. If my output folder is unusable from the start, my cartridge isn't touched.
 
 ## Other rules
 - When several schemes fit, rom.bin and save.bin follow the simplest: the fewest banks, then no register, then no save.
@@ -26,3 +27,4 @@
 - Address pins are checked only once the data pins have passed.
 - A board with no register and a save that's always open exits with 4, since a register at the save's addresses can't safely be ruled out.
 - `make` and `dump` never replace a folder, and a new one appears whole or not at all.
+- Any output that a save can't begin on is refused before the first bus cycle, even one in a folder that can't be written. Wrong arguments or cartridge files are reported first. A disk that's too full for the files is noticed only at the end.

@@ -47,9 +47,17 @@ pub fn save_dump(folder: Path, image: Image, board: Description) {
 }
 
 // The folder appears whole or not at all, and never replaces one that might hold a saved game.
+const new_folder = system.TreeOptions { max_total_bytes: Size.largest(), mode: 0o666 }
+
+data Abandoned {}
+
+// Begins a save and abandons it, so it fails just as a real one would, and leaves nothing behind.
+pub fn rehearse_save(folder: Path) {
+  file_trees.save_tree_with(folder, new_folder, _ => fail Abandoned {}) catch Abandoned(_) {}
+}
+
 fn save_new_folder(folder: Path, image: Image, json_name: Str, encoded: Str) {
-  options = system.TreeOptions { max_total_bytes: Size.largest(), mode: 0o666 }
-  file_trees.save_tree_with(folder, options, (edit tree) => {
+  file_trees.save_tree_with(folder, new_folder, (edit tree) => {
     tree.add_file("rom.bin", fill: add => add(image.rom()))
     if image.save is some(save) { tree.add_file("save.bin", fill: add => add(save)) }
     tree.add_file(json_name, fill: add => add("{json.pretty(encoded)}\n"))

@@ -1,4 +1,5 @@
 import cli
+import error
 import io
 import system
 import ./bus { Bus }
@@ -8,7 +9,7 @@ import ./folders
 import ./prober { Coverage }
 import ./reader
 import ./report
-import ./sim/cartridge { Meter }
+import ./sim/cartridge { Cartridge, Meter }
 import ./sim/mystery
 import ./stray { Strayed }
 
@@ -46,6 +47,12 @@ fn make(folder: Path, seed: Int) {
 }
 
 fn dump(folder: Path, out: Path, coverage: Coverage) -> Exit {
+  // The cartridge isn't touched unless a save of the output could begin.
+  claim never uses Cartridge.read except [prober.dump]
+  claim never uses Cartridge.write except [prober.dump]
+  claim never uses Cartridge.reset except [prober.dump]
+  claim before prober.dump { folders.rehearse_save(out) returned _ }
+
   // What's saved and printed is what was found.
   claim before description.describe(found) {
     last prober.dump returned latest and identical(found, latest)
@@ -63,6 +70,8 @@ fn dump(folder: Path, out: Path, coverage: Coverage) -> Exit {
     fail Failure { exit: :bad_input, message: "{e}" }
   }
 
+  folders.rehearse_save(out) catch e { fail dump_not_saved(e) }
+
   found = with Bus = edit cartridge { prober.dump(coverage) } catch e {
     message = match e {
       contacts.Fault(:no_answer) => "nothing answers, so reseat the cartridge"
@@ -78,14 +87,16 @@ fn dump(folder: Path, out: Path, coverage: Coverage) -> Exit {
   }
 
   board = description.describe(found)
-  folders.save_dump(out, found.image, board) catch e {
-    fail Failure { exit: :not_saved, message: "the dump wasn't saved: {e}" }
-  }
+  folders.save_dump(out, found.image, board) catch e { fail dump_not_saved(e) }
 
   Console.print(report.report(board).trim_end())
   if not board.is_complete { Console.print(reason_unread(coverage)) }
   Console.print("\n{cost_text(cartridge.meter)}")
   if board.is_complete { :complete } else { :maybe_incomplete }
+}
+
+fn dump_not_saved(reason: error.Error) -> Failure {
+  Failure { exit: :not_saved, message: "the dump wasn't saved: {reason}" }
 }
 
 fn stray_text(strayed: Strayed) -> Text {

@@ -1,5 +1,6 @@
 import file_details
 import json
+import sim
 import server/scenarios { CommandResult, read_file, read_file_bytes, run_command, write_file }
 import ./boards
 import ./description { Description }
@@ -175,6 +176,42 @@ test "the cartridge is touched only if the output could be saved" with scenarios
     } else {
       stderr = made.stderr.replace("the cartridge", "the dump")
       expect dumped == CommandResult { exit_code: 3, stderr }
+    }
+  })
+}
+
+test "a wrong cartridge is reported ahead of a wrong output" with scenarios {
+  with_cartridge(cartridge_json(), () => {
+    expect run_command("dump missing -o cart").exit_code == 2
+  })
+}
+
+// Returns false if the name is already taken.
+fn take_name(folder: Path) -> Bool {
+  if io.exists(folder) { return false }
+  io.make_folders(folder)
+  true
+}
+
+test "a folder that appears at any point in a dump is never replaced" with scenarios {
+  set_time_limit(120s)
+  with_cartridge(cartridge_json(), () => {
+    var operation = 1
+    loop {
+      out: Path = "./out{operation}"
+      (outcome, was_taken) = sim.pause_at_file_operation(
+        operation,
+        1m,
+        () => run_command("dump cart -o out{operation}"),
+        _ => take_name(out),
+      )
+
+      // From here on, the dump gets there first.
+      if was_taken == false { return }
+
+      expect outcome == refusal(3, "the dump wasn't saved: it already exists")
+      expect io.list_names(out) == []
+      operation += 1
     }
   })
 }
