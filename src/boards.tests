@@ -13,6 +13,16 @@ pub const keyed = Scheme {
 }
 
 pub const plain = Scheme { banks: 2, fixed_bank: :last, register: none, save: none }
+pub const lone = Scheme { banks: 1, fixed_bank: :first, register: none, save: none }
+
+// Each bank shows its first so many bytes over and over.
+pub fn repeating(take image: Image, bytes: Size) -> Image {
+  for edit bank in image.banks {
+    bank = List.filled_by(bank.size, offset => bank[offset % bytes])
+  }
+
+  image
+}
 
 // How many bytes of a page hold something. The rest are padding.
 pub table Fill | used: Size {

@@ -4,6 +4,10 @@ import sim
 import server/scenarios { CommandResult, read_file, read_file_bytes, run_command, write_file }
 import ./boards
 import ./description { Description }
+import ./image { Image }
+import ./scheme { Save, Scheme }
+import ./sim/cartridge { Condition, Dirt }
+import ./sim/mystery { random_image }
 
 const keyed_json = `"banks": 4, "fixed_bank": "last", "register": {"at": "2000-3FFF", "source": "data_pins", "past_end": "silent"}`
 
@@ -221,4 +225,74 @@ test "a write that strays onto the save is reported, with the byte that it hit" 
     == "a write strayed onto the save at 6001, whose byte 0C was put back, so clean the contacts"
   expect stray_text(Strayed { address: 0x6001, original: 0x0c, is_put_back: false })
     .contains("0C couldn't be put back")
+}
+
+fn with_image(image: Image, dirt: [Dirt] = [], scene: fn()) {
+  scenarios.run(main, autostart: false, () => {
+    folders.save_cartridge("cart", Cartridge(image, Condition { rom_waits: 2, dirt }))
+    scene()
+  })
+}
+
+fn saved_board() -> Description {
+  json.decode<Description>(read_file("out/board.json") else panic("it wasn't saved"))
+}
+
+const small_chip_hint = " (if cleaning doesn't help, the ROM may be a small chip: try --small-chip)"
+
+test "a cartridge that looks small is refused, with a hint" with scenarios {
+  with_image(boards.repeating(random_image(boards.lone), 0x1000), scene: () => {
+    expect run_command("dump cart -o out")
+      == refusal(1, "clean these contacts and try again: A12{small_chip_hint}")
+    expect not io.exists("out")
+  })
+}
+
+test "--small-chip reads a 4 KiB chip without a write" with scenarios {
+  with_image(boards.repeating(random_image(boards.lone), 0x1000), scene: () => {
+    outcome = run_command("dump cart -o out --small-chip")
+    expect outcome.exit_code == 4 and outcome.stdout.contains("including 0 writes")
+    expect outcome.stdout.starts_with("Contacts  A12 unchecked, the rest passed\n")
+    expect outcome.stdout.contains(
+      "of these.\nNothing was written, since a contact is unchecked. "
+        + "If it's dead, part of every page is missing.\n\n"
+    )
+
+    expect read_file_bytes("out/rom.bin") == read_file_bytes("cart/rom.bin")
+    expect saved_board().candidates.size == 2600 and not saved_board().is_complete
+  })
+}
+
+test "--small-chip reads a 2 KiB chip, and a save that's always open" with scenarios {
+  board = Scheme { ..boards.lone, save: Save { at: :x6000, gate: :always_open } }
+  with_image(boards.repeating(random_image(board), 0x800), scene: () => {
+    outcome = run_command("dump cart -o out --small-chip")
+    expect outcome.exit_code == 4 and outcome.stdout.contains("including 0 writes")
+    expect outcome.stdout.starts_with("Contacts  A11, A12 unchecked, the rest passed\n")
+    for name in ["rom.bin", "save.bin"] {
+      expect read_file_bytes("out/{name}") == read_file_bytes("cart/{name}")
+    }
+
+    expect saved_board().candidates.size == 326
+    expect read_file("out/board.json") is some(text)
+      and text.words().list().join("").contains(`"unchecked_pins":["A11","A12"]`)
+  })
+}
+
+test "--small-chip changes nothing for a chip that fills its bank" with scenarios {
+  with_image(random_image(boards.lone), scene: () => {
+    outcome = run_command("dump cart -o out --small-chip")
+    expect outcome == run_command("dump cart -o plain") and outcome.exit_code == 0
+    expect outcome.stdout.contains("all passed") and outcome.stdout.contains("362 schemes fit.")
+    expect read_file("out/board.json") == read_file("plain/board.json")
+    expect read_file("out/board.json") is some(text) and not text.contains("unchecked")
+  })
+}
+
+test "--small-chip doesn't excuse a dead A11, or an A12 that misreads" with scenarios {
+  dirt = each(Dirt { pin: :address(11), percent: 100.0 }, Dirt { pin: :address(12), percent: 50.0 })
+  with_image(random_image(boards.lone), [dirt], () => {
+    expect run_command("dump cart -o out --small-chip")
+      == refusal(1, "clean these contacts and try again: {dirt.pin}")
+  })
 }
