@@ -15,6 +15,13 @@ pub const keyed = Scheme {
 pub const plain = Scheme { banks: 2, fixed_bank: :last, register: none, save: none }
 pub const lone = Scheme { banks: 1, fixed_bank: :first, register: none, save: none }
 
+// The sizes of chip that leave A12, A11 and A12, or A10 to A12 with nothing to choose.
+pub table SmallChip | bytes: Size | idle_pins: Str {
+  four_kib          | 0x1000      | "A12"
+  two_kib           | 0x800       | "A11, A12"
+  one_kib           | 0x400       | "A10, A11, A12"
+}
+
 // Each bank shows its first so many bytes over and over.
 pub fn repeating(take image: Image, bytes: Size) -> Image {
   for edit bank in image.banks {

@@ -296,3 +296,32 @@ test "--small-chip doesn't excuse a dead A11, or an A12 that misreads" with scen
       == refusal(1, "clean these contacts and try again: {dirt.pin}")
   })
 }
+
+test "any board of small chips gives what's in view at a reset, and is never written to" (
+  board: Scheme,
+  chip: boards.SmallChip,
+  is_quick: Bool,
+  seed: Int,
+) with scenarios {
+  set_time_limit(120s)
+  image = boards.repeating(random_image(board, seed), chip.bytes)
+  with_image(image, scene: () => {
+    command = if is_quick { "dump cart -o out --quick" } else { "dump cart -o out" }
+    expect run_command(command)
+      == refusal(1, "clean these contacts and try again: {chip.idle_pins}{small_chip_hint}")
+
+    outcome = run_command("{command} --small-chip")
+    expect outcome.exit_code == 4 and outcome.stdout.contains("including 0 writes")
+    expect outcome.stdout.contains("{chip.idle_pins} unchecked, the rest passed\n")
+    expect outcome.stdout.contains("Nothing was written, since a contact is unchecked.")
+
+    var rom = copy image.banks[0]
+    if board.fixed_bank == :last { rom.extend(image.banks[board.banks - 1]) }
+    expect read_file_bytes("out/rom.bin") == rom
+    expect read_file_bytes("out/save.bin")
+      == if board.save?.gate == :always_open { image.save } else { none }
+
+    expect not saved_board().is_complete
+    expect saved_board().candidates.any(candidate => candidate.scheme == board)
+  })
+}
