@@ -10,7 +10,17 @@ const trials = 256
 // them.
 const many_misreads = 32
 
-pub type Fault = no_answer | suspect(List<Pin>)
+// A chip of 4, 2 or 1 KiB repeats within its bank, and has no use for these pins.
+const idle_on_small_chips: List<List<Pin>> = [
+  [:address(12)],
+  [:address(11), :address(12)],
+  [:address(10), :address(11), :address(12)],
+]
+
+pub type Fault =
+  | no_answer
+  | suspect(List<Pin>)
+  | looks_small(List<Pin>)  // These pins are unchecked: they're idle or dead. The rest passed.
 
 pub fn check() {
   claim never uses Bus.write
@@ -55,7 +65,10 @@ fn suspect_address_pins() -> List<Pin> {
     fail reader.Unsteady { address }
   }
 
-  bus.pins.filter(pin => suspects.has(pin))
+  // With no misread, a pin is a suspect only for never making a difference.
+  named = bus.pins.filter(pin => suspects.has(pin))
+  if survey.unsteady_at is none and idle_on_small_chips.has(named) { fail Fault.looks_small(named) }
+  named
 }
 
 // What's been read so far, and a place where reads disagreed, if any did.

@@ -1,6 +1,7 @@
 import ./boards { Fill, padded_image }
 import ./glitches { Dropout, Glitchy }
 import ./image { Image }
+import ./report
 import ./scheme { Scheme }
 import ./sim/cartridge { Cartridge, Condition, Dirt }
 import ./sim/mystery { random_image }
@@ -22,17 +23,19 @@ test "clean contacts pass on any board" (scheme: Scheme, seed: Int) {
 
 test "a dirty or dead pin is named, and no other" {
   pin = bus.pins[each(0..24)]
-  expect check_with(
-    random_image(boards.keyed),
-    [pin],
-    each(5.0, 50.0, 95.0, 100.0),
-  ) fails Fault.suspect([pin])
+  percent = each(5.0, 50.0, 95.0, 100.0)
+  image = random_image(boards.keyed)
+  if pin == :address(12) and percent == 100.0 {
+    expect check_with(image, [pin], percent) fails Fault.looks_small([pin])
+  } else {
+    expect check_with(image, [pin], percent) fails Fault.suspect([pin])
+  }
 }
 
 // Returns the pins that the check names. It may pass, or stop without naming any.
 fn named_by_check() -> List<Pin> {
   check() catch e {
-    if e is Fault(:suspect(pins)) { return pins }
+    if e is Fault(:suspect(pins) | :looks_small(pins)) { return pins }
   }
 
   []
@@ -98,4 +101,33 @@ test "one byte in a blank ROM is enough to check every pin" {
 test "a blank ROM can't show that its low address pins work" {
   low_pins = copy bus.pins[..13]
   expect check_with(blank_image(0xff)) fails Fault.suspect(low_pins)
+}
+
+test "a cartridge looks small only if just the top one to three offset pins make no difference" {
+  set_time_limit(120s)
+  mask = each(1..32)  // Any of A9 to A13.
+  dead = bus.pins.filter(pin => pin is :address(bit) and (((mask << 9) >> bit) & 1) == 1)
+  if report.pins_text(dead) is "A12" | "A11, A12" | "A10, A11, A12" {
+    expect check_with(random_image(boards.keyed), dead) fails Fault.looks_small(dead)
+  } else {
+    expect check_with(random_image(boards.keyed), dead) fails Fault.suspect(dead)
+  }
+}
+
+test "a small chip doesn't look small if another pin is dirty or dead" {
+  set_time_limit(120s)
+  pin = bus.pins[each(0..24)]
+  percent = each(5.0, 100.0)
+
+  // A dead A11 makes it look like a smaller one.
+  if pin == :address(12) or (pin == :address(11) and percent == 100.0) { return }
+  image = boards.repeating(random_image(boards.keyed), 0x1000)
+  expect check_with(image, [pin], percent) fails Fault.suspect(_)
+}
+
+test "a small chip doesn't look small after one dropout that can't be put down to any pin" {
+  dropout = Dropout { pin: :address(0), on: :read(2 * trials) }
+  with Bus = Glitchy(boards.repeating(random_image(boards.keyed), 0x1000), dropout) {
+    expect check() fails Fault.suspect([:address(12)])
+  }
 }

@@ -2,7 +2,7 @@ import cli
 import error
 import io
 import system
-import ./bus { Bus }
+import ./bus { Bus, Pin }
 import ./contacts
 import ./description
 import ./folders
@@ -75,8 +75,10 @@ fn dump(folder: Path, out: Path, coverage: Coverage) -> Exit {
   found = with Bus = edit cartridge { prober.dump(coverage) } catch e {
     message = match e {
       contacts.Fault(:no_answer) => "nothing answers, so reseat the cartridge"
-      contacts.Fault(:suspect(pins)) =>
-        "clean these contacts and try again: {pins.map(pin => "{pin}").join(", ")}"
+      contacts.Fault(:suspect(pins)) => cleaning_text(pins)
+      contacts.Fault(:looks_small(pins)) =>
+        cleaning_text(pins)
+          + " (if cleaning doesn't help, the ROM may be a small chip: try --small-chip)"
       reader.Unsteady(unsteady) =>
         "reads at {report.address_text(unsteady.address)} disagree, so clean the contacts"
       Strayed(strayed) => stray_text(strayed)
@@ -97,6 +99,10 @@ fn dump(folder: Path, out: Path, coverage: Coverage) -> Exit {
 
 fn dump_not_saved(reason: error.Error) -> Failure {
   Failure { exit: :not_saved, message: "the dump wasn't saved: {reason}" }
+}
+
+fn cleaning_text(pins: [Pin]) -> Text {
+  "clean these contacts and try again: {report.pins_text(pins)}"
 }
 
 fn stray_text(strayed: Strayed) -> Text {

@@ -1,5 +1,6 @@
 // Words a board's description for the terminal.
 import unicode
+import ./bus { Pin }
 import ./description { Contents, Description }
 import ./scheme { Gate, Scheme, Source }
 
@@ -81,6 +82,7 @@ fn cells(scheme: Scheme) -> List<Text> {
   row
 }
 
+pub fn pins_text(pins: [Pin]) -> Text { pins.map(pin => "{pin}").join(", ") }
 pub fn address_text(address: u16) -> Text { address.hex(4).upper_ascii() }
 fn range_text(first: u16, last: u16) -> Text { "{address_text(first)}-{address_text(last)}" }
 
