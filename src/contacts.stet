@@ -17,10 +17,10 @@ const idle_on_small_chips: List<List<Pin>> = [
   [:address(10), :address(11), :address(12)],
 ]
 
-pub type Fault =
-  | no_answer
-  | suspect(List<Pin>)
-  | looks_small(List<Pin>)  // These pins are unchecked: they're idle or dead. The rest passed.
+// Pins that are either idle or dead, which reads can't tell apart. All the others passed.
+pub type Unchecked = List<Pin> where it.size > 0
+
+pub type Fault = no_answer | suspect(List<Pin>) | looks_small(Unchecked)
 
 pub fn check() {
   claim never uses Bus.write

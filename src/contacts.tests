@@ -35,7 +35,8 @@ test "a dirty or dead pin is named, and no other" {
 // Returns the pins that the check names. It may pass, or stop without naming any.
 fn named_by_check() -> List<Pin> {
   check() catch e {
-    if e is Fault(:suspect(pins) | :looks_small(pins)) { return pins }
+    if e is Fault(:suspect(pins)) { return pins }
+    if e is Fault(:looks_small(pins)) { return pins }
   }
 
   []

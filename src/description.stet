@@ -1,7 +1,7 @@
 // The description of a board, as it's saved in board.json.
 import crc
 import json { Json }
-import ./bus { PageBytes, Waits }
+import ./bus { PageBytes, Pin, Waits }
 import ./evidence { Evidence, was_read_whole }
 import ./prober { Dump }
 import ./scheme { Bank, Page, Scheme }
@@ -13,13 +13,14 @@ pub data Candidate { scheme: Scheme, identical_banks: List<List<Bank>>, unread_p
 
 pub data Description {
   is_complete: Bool,
+  unchecked_pins: List<Pin> = [],
   read_waits: Waits,
   rom: Contents,
   save: Contents?,
   candidates: List<Candidate>,  // The ROM and the save are laid out as the first of these says.
 }
 
-pub Description is Json
+pub Description is Json { omits_defaults = true }
 
 // Any two banks that share a group were both read in full, and every byte was the same.
 spec fn has_only_true_copies(candidate: Candidate, evidence: Evidence) -> Bool {
@@ -36,14 +37,21 @@ pub fn describe(dump: Dump) -> Description {
   claim result.candidates.size == dump.evidence.remaining.size
   claim every i, candidate in result.candidates { candidate.scheme == dump.evidence.remaining[i] }
   claim every candidate in result.candidates { has_only_true_copies(candidate, dump.evidence) }
-  claim result.is_complete == dump.evidence.is_complete()
+  claim result.unchecked_pins == dump.unchecked_pins
+  claim result.is_complete == (dump.unchecked_pins.is_empty() and dump.evidence.is_complete())
+
+  // A dead pin would have kept some bytes of every bank from being compared.
+  claim if not dump.unchecked_pins.is_empty() {
+    every candidate in result.candidates { candidate.identical_banks.is_empty() }
+  }
 
   Description {
-    is_complete: dump.evidence.is_complete(),
+    is_complete: dump.unchecked_pins.is_empty() and dump.evidence.is_complete(),
+    unchecked_pins: dump.unchecked_pins,
     read_waits: dump.waits,
     rom: contents_of(dump.image.rom()),
     save: dump.image.save.map(bytes => contents_of(bytes)),
-    candidates: dump.evidence.remaining.map(scheme => candidate_for(dump.evidence, scheme)),
+    candidates: dump.evidence.remaining.map(scheme => candidate_for(dump, scheme)),
   }
 }
 
@@ -94,9 +102,11 @@ fn contents_of(bytes: [u8]) -> Contents {
   Contents { bytes: bytes.size, crc32: crc.crc32(0, bytes).hex(8) }
 }
 
-fn candidate_for(evidence: Evidence, scheme: Scheme) -> Candidate {
-  claim result.scheme == scheme and has_only_true_copies(result, evidence)
+fn candidate_for(dump: Dump, scheme: Scheme) -> Candidate {
+  claim result.scheme == scheme and has_only_true_copies(result, dump.evidence)
+  claim dump.unchecked_pins.is_empty() or result.identical_banks.is_empty()
 
+  evidence = dump.evidence
   var groups = Map<Bank, List<Bank>>()
   for bank in 0..scheme.banks {
     invariant every first, group in groups {
@@ -112,7 +122,7 @@ fn candidate_for(evidence: Evidence, scheme: Scheme) -> Candidate {
 
   Candidate {
     scheme,
-    identical_banks: groups.values(),
+    identical_banks: if dump.unchecked_pins.is_empty() { groups.values() } else { [] },
     unread_pages: evidence.unread_pages(scheme),
   }
 }

@@ -3,7 +3,7 @@ import ./bus { Bus }
 import ./image { Image }
 import ./prober { Coverage }
 import ./scheme { Register }
-import ./sim/cartridge { Cartridge }
+import ./sim/cartridge { Cartridge, Condition, Dirt }
 import ./sim/mystery { random_image }
 
 fn description_of(image: Image, coverage: Coverage = :every_scheme) -> Description {
@@ -41,4 +41,15 @@ test "a quick dump calls banks identical only if they are, whichever scheme is t
   image.banks[1][100] ^= 1
   expect description_of(image, :simplest_scheme).identical_banks() == []
   expect description_of(image).identical_banks()[1] == [1, 5, 9, 13, 17, 21, 25, 29]
+}
+
+test "banks aren't called identical if a dead pin could have hidden their difference" {
+  var image = random_image(boards.plain)
+  image.banks[1] = image.banks[0]
+  image.banks[1][100] ^= 1
+  condition = Condition { dirt: [Dirt { pin: :address(12), percent: 100.0 }] }
+  board = describe(with Bus = Cartridge(image, condition) { prober.dump(allows_small_chip: true) })
+  expect board.unchecked_pins == [:address(12)] and not board.is_complete
+  expect board.candidates.any(candidate => candidate.scheme == boards.plain)
+  expect board.candidates.all(candidate => candidate.identical_banks.is_empty())
 }

@@ -23,8 +23,9 @@ data Make {
 }
 
 data Dump {
-  out: cli.File,  // a new folder for rom.bin, save.bin and board.json
-  quick: Bool,    // don't read the banks that look like mirrors
+  out: cli.File,     // a new folder for rom.bin, save.bin and board.json
+  quick: Bool,       // don't read the banks that look like mirrors
+  small_chip: Bool,  // if the ROM looks like a small chip, read what's in view without a write
 }
 
 Command is cli.Cli
@@ -46,7 +47,7 @@ fn make(folder: Path, seed: Int) {
   }
 }
 
-fn dump(folder: Path, out: Path, coverage: Coverage) -> Exit {
+fn dump(folder: Path, out: Path, coverage: Coverage, allows_small_chip: Bool) -> Exit {
   // The cartridge isn't touched unless a save of the output could begin.
   claim never uses Cartridge.read except [prober.dump]
   claim never uses Cartridge.write except [prober.dump]
@@ -72,13 +73,12 @@ fn dump(folder: Path, out: Path, coverage: Coverage) -> Exit {
 
   folders.rehearse_save(out) catch e { fail dump_not_saved(e) }
 
-  found = with Bus = edit cartridge { prober.dump(coverage) } catch e {
+  found = with Bus = edit cartridge { prober.dump(coverage, allows_small_chip) } catch e {
     message = match e {
       contacts.Fault(:no_answer) => "nothing answers, so reseat the cartridge"
       contacts.Fault(:suspect(pins)) => cleaning_text(pins)
-      contacts.Fault(:looks_small(pins)) =>
-        cleaning_text(pins)
-          + " (if cleaning doesn't help, the ROM may be a small chip: try --small-chip)"
+      contacts.Fault(:looks_small(pins)) => cleaning_text(pins)
+        + " (if cleaning doesn't help, the ROM may be a small chip: try --small-chip)"
       reader.Unsteady(unsteady) =>
         "reads at {report.address_text(unsteady.address)} disagree, so clean the contacts"
       Strayed(strayed) => stray_text(strayed)
@@ -92,7 +92,10 @@ fn dump(folder: Path, out: Path, coverage: Coverage) -> Exit {
   folders.save_dump(out, found.image, board) catch e { fail dump_not_saved(e) }
 
   Console.print(report.report(board).trim_end())
-  if not board.is_complete { Console.print(reason_unread(coverage)) }
+  if not board.is_complete {
+    Console.print(reason_unread(all_passed: board.unchecked_pins.is_empty(), coverage: coverage))
+  }
+
   Console.print("\n{cost_text(cartridge.meter)}")
   if board.is_complete { :complete } else { :maybe_incomplete }
 }
@@ -112,9 +115,10 @@ fn stray_text(strayed: Strayed) -> Text {
     + "whose byte {original} {outcome}, so clean the contacts"
 }
 
-table reason_unread(coverage: Coverage) -> Str {
-  :every_scheme    => "Reaching it would take a write that lands on the saved game."
-  :simplest_scheme => "Leave out --quick to read all that can safely be reached."
+table reason_unread(all_passed: Bool, coverage: Coverage) -> Str {
+  false | _                => "Nothing was written, since a contact is unchecked. If it's dead, part of every page is missing."
+  true  | :every_scheme    => "Reaching it would take a write that lands on the saved game."
+  true  | :simplest_scheme => "Leave out --quick to read all that can safely be reached."
 }
 
 fn cost_text(meter: Meter) -> Text {
@@ -133,6 +137,7 @@ fn run(command: Command) -> Exit {
       folder.path(),
       options.out.path(),
       if options.quick { :simplest_scheme } else { :every_scheme },
+      options.small_chip,
     )
   }
 }
@@ -143,6 +148,7 @@ fn main() -> u8 {
     every prober.dump returned found { found.evidence.is_complete() }
   }
 
+  claim if result == 0 { contacts.check never failed }
   claim if result == 0 { prober.dump never failed and folders.save_dump never failed }
   claim if result == 0 { prober.dump never called or folders.save_dump returned _ }
 

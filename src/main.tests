@@ -325,3 +325,23 @@ test "any board of small chips gives what's in view at a reset, and is never wri
     expect saved_board().candidates.any(candidate => candidate.scheme == board)
   })
 }
+
+test "--small-chip changes nothing for a blank ROM, or one that repeats every 512 bytes"
+    with scenarios {
+  (bytes, idle_pins) = each((1, bus.pins[..13]), (512, bus.pins[9..13]))
+  with_image(boards.repeating(random_image(boards.lone), bytes), scene: () => {
+    for option in ["", "--small-chip"] {
+      expect run_command("dump cart -o out {option}")
+        == refusal(1, "clean these contacts and try again: {report.pins_text(idle_pins)}")
+    }
+  })
+}
+
+test "--quick changes nothing for a small chip" with scenarios {
+  with_image(boards.repeating(random_image(boards.keyed), 0x400), scene: () => {
+    outcome = run_command("dump cart -o out --small-chip")
+    expect outcome == run_command("dump cart -o quick --small-chip --quick")
+      and outcome.exit_code == 4
+    expect read_file("out/board.json") == read_file("quick/board.json")
+  })
+}

@@ -1,5 +1,5 @@
 // Runs a whole dump. All that it knows of the cartridge comes through the Bus port.
-import ./bus { Bus, Region, Waits }
+import ./bus { Bus, Pin, Region, Waits }
 import ./contacts
 import ./content { Content, Sample }
 import ./evidence { Evidence, Sighting, is_read_from }
@@ -13,6 +13,7 @@ import ./stray
 // `image` follows the simplest scheme that fits, and holds every page that was read in full.
 pub type Dump {
   pub readonly waits: Waits,  // The fewest at which every page that was read is reliable.
+  pub readonly unchecked_pins: List<Pin>,  // If one is dead, part of every page is missing.
   pub readonly evidence: Evidence,
   pub readonly image: Image,
 }
@@ -28,9 +29,29 @@ data Timing { rom: Waits, slowest_chip: Waits }
 // Whose pages are read in full. The simplest scheme's leave out the banks that look like mirrors.
 pub type Coverage = every_scheme | simplest_scheme
 
-pub fn dump(coverage: Coverage = :every_scheme) -> Dump {
+pub fn dump(coverage: Coverage = :every_scheme, allows_small_chip: Bool = false) -> Dump {
   claim never uses Bus.write except [carry_out]
-  claim before carry_out { contacts.check returned _ }
+
+  // Whatever the options are, nothing is written unless every contact has passed.
+  claim before Bus.write { contacts.check returned _ }
+
+  // Only a cartridge that looks small is read without passing, and only if that's allowed.
+  claim before carry_out {
+    contacts.check returned _
+      or (allows_small_chip and contacts.check failed contacts.Fault(:looks_small(_)))
+  }
+
+  // The dump names just the pins that were left unchecked.
+  claim if succeeds {
+    result.unchecked_pins.is_empty() == contacts.check never failed
+  }
+
+  claim if succeeds and not result.unchecked_pins.is_empty() {
+    any contacts.check failed contacts.Fault(:looks_small(pins)) { pins == result.unchecked_pins }
+  }
+
+  // A small chip gets the same care as any other.
+  claim if succeeds { padding.try_hidden_pins returned _ }
 
   // The evidence is just what was seen.
   claim if succeeds {
@@ -39,7 +60,12 @@ pub fn dump(coverage: Coverage = :every_scheme) -> Dump {
 
   claim if succeeds { are_all_kept(result.evidence) }
 
-  contacts.check()
+  var unchecked_pins = List<Pin>()
+  contacts.check() catch contacts.Fault(:looks_small(pins)) {
+    if not allows_small_chip { fail contacts.Fault.looks_small(pins) }
+    unchecked_pins = pins
+  }
+
   rom_waits = reader.find_speed(bus.fixed_region)
   var timing = Timing { rom: rom_waits, slowest_chip: rom_waits }
 
@@ -48,11 +74,17 @@ pub fn dump(coverage: Coverage = :every_scheme) -> Dump {
   carry_out(Step { probe: Probe {}, regions: Region.all }, :whole, edit timing, edit evidence)
   padding.try_hidden_pins(evidence, timing.rom)
 
-  loop {
+  // Every further step takes writes, which could land anywhere over an unchecked contact.
+  while unchecked_pins.is_empty() {
     invariant evidence.remaining.size > 0
+    invariant every sighting in evidence.sightings { was_seen(sighting) }
+    invariant are_all_kept(evidence)
 
     // A fingerprint costs a few dozen cycles and a page costs 16,384, so fingerprints go first.
     while planner.separating_step(evidence) is some(trial) {
+      invariant every sighting in evidence.sightings { was_seen(sighting) }
+      invariant are_all_kept(evidence)
+
       carry_out(trial, :fingerprint, edit timing, edit evidence)
     }
 
@@ -68,7 +100,7 @@ pub fn dump(coverage: Coverage = :every_scheme) -> Dump {
   // A page is out of reach only behind a register that was never written, and then the same board
   // with no register fits too.
   image = evidence.image(evidence.remaining[0]) else panic("the simplest scheme is within reach")
-  Dump { waits: timing.slowest_chip, evidence, image }
+  Dump { waits: timing.slowest_chip, unchecked_pins, evidence, image }
 }
 
 spec fn was_seen(sighting: Sighting) -> Bool {
@@ -91,6 +123,7 @@ fn carry_out(step: Step, depth: Depth, edit timing: Timing, edit evidence: Evide
   proved require is_safe(step.probe, evidence)
   claim before Probe.send(sent) { sent == step.probe }
   claim never uses Bus.write except [stray.send_watched]
+  claim if step.probe.writes.is_empty() { Bus.write never called }
   claim if succeeds { is_safe(step.probe, evidence) }
   claim every sighting in evidence.sightings {
     (old evidence).sightings.has(sighting) or was_seen(sighting)

@@ -341,3 +341,42 @@ test "no garbled write hides the save, or swaps a bank for one that looks like i
     look_alike_image(boards.keyed, [(false, false), (true, true), (true, false), (false, true)])
   try_on_each_write(image, each(:address(15), :data(0)))
 }
+
+// Dumps with small chips allowed. No such dump writes anything, whether or not it ends.
+fn small_chip_dump(
+  image: Image,
+  condition: Condition,
+  coverage: Coverage = :every_scheme,
+) -> Dump? {
+  var cartridge = Cartridge(image, condition)
+  outcome: Dump? = with Bus = edit cartridge { dump(coverage, allows_small_chip: true) } catch _ {
+    none
+  }
+
+  expect cartridge.meter.writes == 0 and cartridge.image == image
+  outcome
+}
+
+test "a dead pin that passes for a small chip is named, and doesn't rule out the real scheme" (
+  scheme: Scheme,
+  rom_waits: Waits,
+  save_waits: Waits,
+  coverage: Coverage,
+  seed: Int,
+) {
+  set_time_limit(120s)
+  dirt = Dirt { pin: :address(12), percent: 100.0 }
+  condition = Condition { rom_waits, save_waits, dirt: [dirt], noise_seed: seed }
+  found =
+    small_chip_dump(random_image(scheme, seed), condition, coverage) else panic("it was refused")
+  expect found.unchecked_pins == [dirt.pin] and found.evidence.remaining.has(scheme)
+}
+
+test "a slightly dirty pin is noticed on a small chip too, however it's padded" {
+  set_time_limit(120s)
+  image = boards.repeating(padded_image(boards.keyed, [each(Fill.stub, :full)]), 0x1000)
+  expect small_chip_dump(image, Condition {}) is not none
+  for pin in bus.pins[..12] {
+    expect small_chip_dump(image, Condition { dirt: [Dirt { pin, percent: 0.5 }] }) is none
+  }
+}

@@ -6,7 +6,7 @@ import ./scheme { Gate, Scheme, Source }
 
 pub fn report(board: Description) -> Text {
   var facts: List<List<Text>> = [
-    ["Contacts", "all passed"],
+    ["Contacts", contacts_text(board.unchecked_pins)],
     ["Speed", "{board.read_waits.with_noun("wait", "waits")} per read"],
     ["ROM", contents_text(board.rom)],
     ["Save", if board.save is some(save) { contents_text(save) } else { "none found" }],
@@ -33,6 +33,14 @@ pub fn report(board: Description) -> Text {
   }
 
   text
+}
+
+fn contacts_text(unchecked: [Pin]) -> Text {
+  if unchecked.is_empty() {
+    "all passed"
+  } else {
+    "{pins_text(unchecked)} unchecked, the rest passed"
+  }
 }
 
 fn contents_text(contents: Contents) -> Text {

@@ -51,6 +51,16 @@ expect_exit 0 "$PROGRAM" dump smallest -o smallest-dump
 cmp smallest/rom.bin smallest-dump/rom.bin
 expect_text out '362 schemes fit.'
 
+# The largest ROM again, with its top three offset pins dead, so that it looks like a small chip.
+cp -r largest dead
+sed -i 's/"rom_waits": 2/"dirt": [{"pin": "A10", "percent": 100}, {"pin": "A11", "percent": 100}, {"pin": "A12", "percent": 100}]/' \
+  dead/cartridge.json
+expect_exit 1 "$PROGRAM" dump dead -o dead-dump
+expect_text err 'try --small-chip'
+expect_exit 4 "$PROGRAM" dump dead -o dead-dump --small-chip
+expect_text out 'A10, A11, A12 unchecked, the rest passed'
+expect_text out 'including 0 writes'
+
 expect_exit 2 "$PROGRAM" dump missing -o nothing
 expect_text err 'no such file or folder'
 
