@@ -1,13 +1,9 @@
 # Notes
 
-## Open questions
-- Rule 1 can't be kept outright on one kind of board. If the save is always open, one dropout of A13 or A14 moves a write for a lower region onto it, and such writes are the only way to find or load a register there. They're still made, and a byte that's hit is put back at once, so the save is briefly changed. Should they be refused instead? Then a board with such a register would give only two banks and exit with 4, even over clean contacts.
-- Are the dropouts under "What isn't promised" in README.md rare enough? Two of them on one byte can still spoil a dump that exits with 0, and two contacts in one probe can change a save without a word about it. A third read of every byte would make the first far rarer, for half as many cycles again. Longer trials of A13 to A15 would make the second rarer, for a few thousand cycles each. Neither can be ruled out.
-- SPEC.md gives no console, so this project invents one, with a catalog of boards. The rules below hold for a board in that catalog. Should it have others, such as a register that's loaded a bit at a time?
-- "Few slow bus cycles" pulls against "a full byte comparison": to be sure that a small ROM is mirrored, every mirror has to be read. A dump reads them all unless it's given `--quick`, since a lost bank is worse than a slow run. Is that the right default?
-
 ## Rules that must always hold
-1. My saved game is never disturbed. A probe is sent only if it's harmless under every scheme that remains.
+These are about a board in the catalog. The dropouts under "What isn't promised" in README.md are accepted risks.
+
+1. My saved game is never disturbed. A probe is sent only if it's harmless under every scheme that remains. The one exception is a save that's always open: a write that one dropout could move onto it is still made, since a register at a lower address can't be found or loaded any other way. A byte that's hit is put back at once, and I'm told.
 2. Two banks are called identical only if every one of their bytes was read and is the same.
 3. Every scheme that fits the evidence is reported, so my board's real scheme is never ruled out.
 4. A byte that came too late, or over a dirty data contact, never gets into my dump.

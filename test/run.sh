@@ -61,6 +61,10 @@ expect_exit 4 "$PROGRAM" dump dead -o dead-dump --small-chip
 expect_text out 'A10, A11, A12 unchecked, the rest passed'
 expect_text out 'including 0 writes'
 
+# The dump is saved even if its report can't be printed.
+expect_exit 101 sh -c '"$PROGRAM" dump smallest -o unreported > /dev/full'
+cmp smallest/rom.bin unreported/rom.bin
+
 expect_exit 2 "$PROGRAM" dump missing -o nothing
 expect_text err 'no such file or folder'
 
