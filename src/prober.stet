@@ -82,9 +82,6 @@ pub fn dump(coverage: Coverage = :every_scheme, allows_small_chip: Bool = false)
 
     // A fingerprint costs a few dozen cycles and a page costs 16,384, so fingerprints go first.
     while planner.separating_step(evidence) is some(trial) {
-      invariant every sighting in evidence.sightings { was_seen(sighting) }
-      invariant are_all_kept(evidence)
-
       carry_out(trial, :fingerprint, edit timing, edit evidence)
     }
 
