@@ -3,7 +3,7 @@
 ## Rules that must always hold
 These are about a board in the catalog. The dropouts under "What isn't promised" in README.md are accepted risks.
 
-1. My saved game is never disturbed. A probe is sent only if it's harmless under every scheme that remains. The one exception is a save that's always open: a write that one dropout could move onto it is still made, since a register at a lower address can't be found or loaded any other way. A byte that's hit is put back at once, and I'm told.
+1. My saved game is never disturbed, unless I ask for a restore (rules 9 to 12). A probe is sent only if it's harmless under every scheme that remains. The one exception is a save that's always open: a write that one dropout could move onto it is still made, since a register at a lower address can't be found or loaded any other way. A byte that's hit is put back at once, and I'm told.
 2. Two banks are called identical only if every one of their bytes was read and is the same.
 3. Every scheme that fits the evidence is reported, so my board's real scheme is never ruled out.
 4. A byte that came too late, or over a dirty data contact, never gets into my dump.
@@ -11,6 +11,10 @@ These are about a board in the catalog. The dropouts under "What isn't promised"
 6. If part of my cartridge may not have been read, I'm told.
 7. If my output folder is unusable from the start, my cartridge isn't touched.
 8. A dump with an unchecked contact names it, and is never called complete.
+9. A restore doesn't write to my save until the old one is saved in the backup and the ROM has matched. Until then it's as harmless as a dump.
+10. Each write that's meant for my save lands on it, at the right byte, under every scheme that fits.
+11. A restore succeeds only if every byte of the save was read as equal to the file's, after the last write to it.
+12. Once a restore has begun writing, its last bus cycle is a reset, whatever happened.
 
 ## Other rules
 - When several schemes fit, rom.bin and save.bin follow the simplest: the fewest banks, then no register, then no save.
@@ -23,5 +27,10 @@ These are about a board in the catalog. The dropouts under "What isn't promised"
 - If a write strays onto the save, the message gives the address and the byte that was there, and says whether it was put back.
 - Address pins are checked only once the data pins have passed.
 - A board with no register and a save that's always open exits with 4, since a register at the save's addresses can't safely be ruled out.
-- `make` and `dump` never replace a folder, and a new one appears whole or not at all.
+- `make`, `dump` and `restore` never replace a folder, and a new one appears whole or not at all.
 - Any output that a save can't begin on is refused before the first bus cycle, even one in a folder that can't be written. Wrong arguments or cartridge files are reported first. A disk that's too full for the files is noticed only at the end.
+- `restore` checks the cartridge's files, then DUMP's save.bin, then its rom.bin, and then BACKUP. It changes none of DUMP's files, but BACKUP may be a new folder inside DUMP.
+- `restore` opens the save the way that its backup read it. If no one read was of the save under every scheme that fits, the backup may not hold the old save, so it can't tell how to reach it.
+- A cartridge with no save gets `can't tell how to reach the save`, and not `no save was found`, if a scheme with one still fits. A ROM of one bank always does.
+- The save is read back at the speed that's reported. It isn't timed again, since that would take a miss for a slow chip.
+- However `restore` ends, the cartridge's save.bin is replaced whole if the chip's bytes have changed, even by a write that strayed during the backup. If that fails, the exit code is 6, and the message starts with any earlier failure. A run that's killed before then leaves the old save.bin, as if nothing had been written.
