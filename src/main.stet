@@ -4,7 +4,7 @@ import io
 import system
 import ./bus { Bus, Pin }
 import ./contacts
-import ./description
+import ./description { Description }
 import ./folders
 import ./prober { Coverage }
 import ./reader
@@ -48,13 +48,33 @@ fn make(folder: Path, seed: Int) {
 }
 
 fn dump(folder: Path, out: Path, coverage: Coverage, allows_small_chip: Bool) -> Exit {
+  claim never uses Cartridge.read except [dump_into]
+  claim never uses Cartridge.write except [dump_into]
+  claim never uses Cartridge.reset except [dump_into]
+
+  // What's printed is what was found.
+  claim before report.report(board) { description.describe returned board }
+
+  var cartridge = load_cartridge(folder)
+  (_, board) = dump_into(out, edit cartridge, coverage, allows_small_chip)
+  print_findings(board, coverage)
+  Console.print(cost_text(cartridge.meter))
+  if board.is_complete { :complete } else { :maybe_incomplete }
+}
+
+fn dump_into(
+  out: Path,
+  edit cartridge: Cartridge,
+  coverage: Coverage,
+  allows_small_chip: Bool,
+) -> (prober.Dump, Description) {
   // The cartridge isn't touched unless a save of the output could begin.
   claim never uses Cartridge.read except [prober.dump]
   claim never uses Cartridge.write except [prober.dump]
   claim never uses Cartridge.reset except [prober.dump]
   claim before prober.dump { folders.rehearse_save(out) returned _ }
 
-  // What's saved and printed is what was found.
+  // What's saved is what was found.
   claim before description.describe(found) {
     last prober.dump returned latest and identical(found, latest)
   }
@@ -63,12 +83,6 @@ fn dump(folder: Path, out: Path, coverage: Coverage, allows_small_chip: Bool) ->
     any description.describe(found) returned described {
       image == found.image and board == described
     }
-  }
-
-  claim before report.report(board) { description.describe returned board }
-
-  var cartridge = folders.load_cartridge(folder) catch e {
-    fail Failure { exit: :bad_input, message: "{e}" }
   }
 
   folders.rehearse_save(out) catch e { fail dump_not_saved(e) }
@@ -90,14 +104,20 @@ fn dump(folder: Path, out: Path, coverage: Coverage, allows_small_chip: Bool) ->
 
   board = description.describe(found)
   folders.save_dump(out, found.image, board) catch e { fail dump_not_saved(e) }
+  (found, board)
+}
 
+fn print_findings(board: Description, coverage: Coverage) {
   Console.print(report.report(board).trim_end())
   if not board.is_complete {
     Console.print(reason_unread(all_passed: board.unchecked_pins.is_empty(), coverage: coverage))
   }
 
-  Console.print("\n{cost_text(cartridge.meter)}")
-  if board.is_complete { :complete } else { :maybe_incomplete }
+  Console.print("")
+}
+
+fn load_cartridge(folder: Path) -> Cartridge {
+  folders.load_cartridge(folder) catch e { fail Failure { exit: :bad_input, message: "{e}" } }
 }
 
 fn dump_not_saved(reason: error.Error) -> Failure {
