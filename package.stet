@@ -6,7 +6,7 @@ limits src/main.stet
   may edit args
   only src/folders may use files
   only src/probe, src/stray, src/sim/cartridge may use src/bus.Bus.write
-  only src/stray may use src/probe.Probe.send
+  only src/stray, src/writer may use src/probe.Probe.send
   only src/prober may use src/stray.send_watched
   // The prober can't peek inside the simulated cartridge.
   only src/main, src/folders, src/sim/ may use src/sim/

@@ -1,4 +1,5 @@
-// A probe is a reset followed by some writes. The only other write is `stray.put_back`.
+// A probe is a reset followed by some writes. The only other write is `stray.put_back`. A restore
+// sends its batches this way too, and only they are meant to land on the save.
 import ./bus { Bus, Pin, Region, Write }
 import ./scheme { Latches, Page, Scheme }
 
