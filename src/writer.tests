@@ -1,11 +1,12 @@
 import random
 import ./boards { Fill }
 import ./bus { Region, Waits }
+import ./glitches { Dropout, Glitchy }
 import ./image { Image }
 import ./prober { Coverage }
 import ./restoration { SavedGame }
 import ./scheme { Register, Save, Source, Span }
-import ./sim/cartridge { Cartridge, Condition, Meter }
+import ./sim/cartridge { Cartridge, Condition, Dirt, Meter }
 import ./sim/mystery { random_image }
 
 fn plan_for(
@@ -88,4 +89,87 @@ test "a gate is opened again only after a write that closes it" {
   // The read-back opens it twice more, and one last reset closes it.
   expect restore_onto(image, save)
     == Meter { reads: 2 * 8192 + 4, writes: 5 + batches + 2, resets: batches + 2 + 1 }
+}
+
+// A board for each way to open a save. On the last two, a write to it can also close it.
+fn each_gate() -> Scheme {
+  save = each(
+    Save { at: :x6000, gate: :always_open },
+    Save { at: :x4000, gate: :key },
+    Save { at: :x2000, gate: :register_bit },
+    Save { at: :x8000, gate: :register_bit },
+  )
+
+  register = Register { ..boards.by_data, at: if save.at == :x8000 { :upper_half } else { :x2000 } }
+  Scheme { ..boards.keyed, banks: 2, register, save }
+}
+
+fn clean_plan(image: Image, save: [u8]) -> Restoration {
+  var cartridge = Cartridge(image)
+  plan_for(edit cartridge, save)
+}
+
+// Returns whether it succeeded, and the cartridge as it was left.
+fn restore_with(dropout: Dropout, image: Image, plan: Restoration) -> (Bool, Cartridge) {
+  var glitchy = Glitchy(image, dropout)
+  changed: Size? = with Bus = edit glitchy { restore(plan) } catch PartlyWritten(_) { none }
+  expect glitchy.inner.latches == Latches {}
+  (changed is not none, glitchy.inner)
+}
+
+test "a dropout during any write fails the restore, or leaves the save right" {
+  set_time_limit(120s)
+  image = random_image(each_gate())
+  var save = copy image.bytes(:save)
+  save[..3].copy_from([0x01, 0x82, 0x03])
+  plan = clean_plan(image, save)
+  writes = restore_onto(image, save).writes
+  var failures = 0
+  for pin in bus.pins {
+    for write in 0..writes {
+      (is_restored, left) = restore_with(Dropout { pin, on: :write(write) }, image, plan)
+      if is_restored { expect left.image.save == save } else { failures += 1 }
+    }
+  }
+
+  expect failures > 0
+}
+
+test "a read that misses fails the restore, and isn't tried again" {
+  image = random_image(each_gate())
+
+  // The first and the last read of each pass, and those that see whether the save answers. An open
+  // data pin shows on a 0 that's pulled up, and on a 1 that's pulled down.
+  (byte, reads) = each((u8(0), [0, 2, 8193, 8194]), (0xff, [1, 8195, 8196, 16387]))
+  plan = clean_plan(image, List.filled(bus.page_size, byte))
+  for read in reads {
+    (is_restored, left) = restore_with(Dropout { pin: :data(0), on: :read(read) }, image, plan)
+    expect not is_restored and left.image.save == plan.wanted
+    expect left.meter.reads <= 2 * 8192 + 4
+  }
+}
+
+test "a gate that stays shut for one pass doesn't pass for a blank save" {
+  image = random_image(boards.keyed)
+  (blank, opener) = (each(u8(0), 0xff), each(1, 2))
+  plan = clean_plan(image, List.filled(bus.page_size, blank))
+  dropout = Dropout { pin: :data(0), on: :write(plan.changes().size + opener) }
+  expect not restore_with(dropout, image, plan).0
+}
+
+type Rarity = Int where 1 <= it <= 300  // In ten-thousandths of a percent.
+
+test "a contact that gets dirty after the backup fails the restore, or leaves the save right" (
+  pin: bus.Pin,
+  rarity: Rarity,
+  seed: Int,
+) {
+  set_time_limit(120s)
+  image = random_image(each_gate(), seed)
+  plan = clean_plan(image, other_save(seed))
+  dirt = Dirt { pin, percent: F64(rarity) / 10_000.0 }
+  var cartridge = Cartridge(image, Condition { dirt: [dirt], noise_seed: seed })
+  changed: Size? = with Bus = edit cartridge { restore(plan) } catch PartlyWritten(_) { none }
+  expect cartridge.latches == Latches {}
+    and (changed is none or cartridge.image.save == plan.wanted)
 }
