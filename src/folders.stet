@@ -4,10 +4,11 @@ import file_trees
 import io
 import json { Json }
 import system
-import ./bus { page_size }
+import ./bus { PageBytes, page_size }
 import ./description { Description }
 import ./image { Image }
-import ./scheme { Scheme }
+import ./restoration { SavedGame }
+import ./scheme { BankCount, Scheme, max_banks }
 import ./sim/cartridge { Cartridge, Condition }
 
 data CartridgeFile is Json { scheme: Scheme, condition: Condition = Condition {} }
@@ -29,12 +30,32 @@ pub fn load_cartridge(folder: Path) -> Cartridge {
 
 fn read_exactly(folder: Path, name: Str, size: Size) -> List<u8> {
   wrong_size = error.other("{name} must be {size} bytes for this scheme")
-  bytes = io.read("{folder}/{name}", max_bytes: size) catch io.Error { reason: :too_large, .. } {
-    fail wrong_size
-  }
-
+  bytes = read_at_most("{folder}/{name}", size) else fail wrong_size
   if bytes.size != size { fail wrong_size }
   bytes
+}
+
+// Returns none if the file is larger.
+fn read_at_most(file: Path, size: Size) -> List<u8>? {
+  io.read(file, max_bytes: size) catch io.Error { reason: :too_large, .. } { none }
+}
+
+// The cartridge has files of the same names, so a message gives the whole path.
+pub fn load_saved_game(folder: Path) -> SavedGame {
+  save_file: Path = "{folder}/save.bin"
+  wrong_save = error.other("{save_file} must be 8 KiB")
+  save = read_at_most(save_file, page_size) else fail wrong_save
+  if save.size != page_size { fail wrong_save }
+
+  rom_file: Path = "{folder}/rom.bin"
+  wrong_rom = error.other("{rom_file} must be 1, 2, 4, 8, 16 or 32 banks of 8 KiB")
+  rom = read_at_most(rom_file, max_banks * page_size) else fail wrong_rom
+  if rom.size % page_size != 0 or BankCount.of(rom.size / page_size) is none { fail wrong_rom }
+  SavedGame { rom, save }
+}
+
+pub fn replace_save(cartridge_folder: Path, save: PageBytes) {
+  io.save("{cartridge_folder}/save.bin", save)
 }
 
 pub fn save_cartridge(folder: Path, cartridge: Cartridge) {

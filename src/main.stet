@@ -2,21 +2,24 @@ import cli
 import error
 import io
 import system
-import ./bus { Bus, Pin }
+import ./bus { Bus, PageBytes, Pin }
 import ./contacts
 import ./description { Description }
 import ./folders
 import ./prober { Coverage }
 import ./reader
 import ./report
+import ./restoration { SavedGame }
 import ./sim/cartridge { Cartridge, Meter }
 import ./sim/mystery
 import ./stray { Strayed }
+import ./writer
 
-// Reads out a simulated game cartridge, without disturbing its saved game.
+// Reads out a simulated game cartridge, without disturbing its saved game, or puts one back.
 type Command =
   | make(cartridge: cli.File, Make)  // create a folder that holds a random cartridge
   | dump(cartridge: cli.File, Dump)  // work out a cartridge's board, and read its contents
+  | restore(cartridge: cli.File, dump: cli.File, Restore)  // put a dump's saved game back
 
 data Make {
   seed: Int = 0,  // the same seed makes the same cartridge
@@ -28,8 +31,14 @@ data Dump {
   small_chip: Bool,  // if the ROM looks like a small chip, read what's in view without a write
 }
 
+data Restore {
+  out: cli.File,  // a new folder for a dump of the cartridge, which is made first
+  quick: Bool,    // don't read the banks that look like mirrors
+}
+
 Command is cli.Cli
 Dump is cli.Cli { out as "-o --out FOLDER" }
+Restore is cli.Cli { out as "-o --out BACKUP" }
 
 table Exit         | code: u8 {
   complete         | 0
@@ -37,9 +46,14 @@ table Exit         | code: u8 {
   bad_input        | 2
   not_saved        | 3
   maybe_incomplete | 4
+  refused          | 5
+  not_restored     | 6
 }
 
 data Failure { exit: Exit, message: Text }
+
+// Whether the command has --small-chip, and if so, whether it was given.
+type SmallChipOption = given | not_given | unavailable
 
 fn make(folder: Path, seed: Int) {
   folders.save_cartridge(folder, mystery.random_cartridge(seed)) catch e {
@@ -47,7 +61,7 @@ fn make(folder: Path, seed: Int) {
   }
 }
 
-fn dump(folder: Path, out: Path, coverage: Coverage, allows_small_chip: Bool) -> Exit {
+fn dump(folder: Path, out: Path, coverage: Coverage, small_chip: SmallChipOption) -> Exit {
   claim never uses Cartridge.read except [dump_into]
   claim never uses Cartridge.write except [dump_into]
   claim never uses Cartridge.reset except [dump_into]
@@ -56,17 +70,70 @@ fn dump(folder: Path, out: Path, coverage: Coverage, allows_small_chip: Bool) ->
   claim before report.report(board) { description.describe returned board }
 
   var cartridge = load_cartridge(folder)
-  (_, board) = dump_into(out, edit cartridge, coverage, allows_small_chip)
+  (_, board) = dump_into(out, edit cartridge, coverage, small_chip)
   print_findings(board, coverage)
   Console.print(cost_text(cartridge.meter))
   if board.is_complete { :complete } else { :maybe_incomplete }
+}
+
+fn restore(folder: Path, source: Path, backup: Path, coverage: Coverage) {
+  var cartridge = load_cartridge(folder)
+  game = folders.load_saved_game(source) catch e {
+    fail Failure { exit: :bad_input, message: "{e}" }
+  }
+
+  loaded = copy cartridge.image.save
+  (board, changed) = back_up_and_write(backup, edit cartridge, game, coverage) catch failure {
+    remember(folder, loaded, cartridge) catch later {
+      fail Failure { ..later, message: "{failure.message}; {later.message}" }
+    }
+
+    fail failure
+  }
+
+  remember(folder, loaded, cartridge)
+
+  // A print can end the program, so there's none until all of that is done.
+  print_findings(board, coverage)
+  Console.print(restored_text(changed))
+  Console.print(cost_text(cartridge.meter))
+}
+
+// Returns the backup's description, and how many bytes were changed.
+fn back_up_and_write(
+  backup: Path,
+  edit cartridge: Cartridge,
+  game: SavedGame,
+  coverage: Coverage,
+) -> (Description, Size) {
+  (found, board) = dump_into(backup, edit cartridge, coverage, :unavailable)
+  plan = restoration.plan(found, game) catch refusal {
+    fail Failure { exit: :refused, message: refusal.message }
+  }
+
+  changed = with Bus = edit cartridge { writer.restore(plan) } catch writer.PartlyWritten(_) {
+    message = "the save may be partly written, so clean the contacts and restore again "
+      + "(the old one is in the backup)"
+    fail Failure { exit: :not_restored, message }
+  }
+
+  (board, changed)
+}
+
+// A real chip would keep what was written to it, so the simulated one's file has to.
+fn remember(folder: Path, loaded: PageBytes?, cartridge: Cartridge) {
+  if cartridge.image.save is some(save) and save != loaded {
+    folders.replace_save(folder, save) catch e {
+      fail Failure { exit: :not_restored, message: "the cartridge didn't keep its new save: {e}" }
+    }
+  }
 }
 
 fn dump_into(
   out: Path,
   edit cartridge: Cartridge,
   coverage: Coverage,
-  allows_small_chip: Bool,
+  small_chip: SmallChipOption,
 ) -> (prober.Dump, Description) {
   // The cartridge isn't touched unless a save of the output could begin.
   claim never uses Cartridge.read except [prober.dump]
@@ -87,12 +154,11 @@ fn dump_into(
 
   folders.rehearse_save(out) catch e { fail dump_not_saved(e) }
 
-  found = with Bus = edit cartridge { prober.dump(coverage, allows_small_chip) } catch e {
+  found = with Bus = edit cartridge { prober.dump(coverage, small_chip == :given) } catch e {
     message = match e {
       contacts.Fault(:no_answer) => "nothing answers, so reseat the cartridge"
       contacts.Fault(:suspect(pins)) => cleaning_text(pins)
-      contacts.Fault(:looks_small(pins)) => cleaning_text(pins)
-        + " (if cleaning doesn't help, the ROM may be a small chip: try --small-chip)"
+      contacts.Fault(:looks_small(pins)) => cleaning_text(pins) + hint_text(small_chip)
       reader.Unsteady(unsteady) =>
         "reads at {report.address_text(unsteady.address)} disagree, so clean the contacts"
       Strayed(strayed) => stray_text(strayed)
@@ -128,6 +194,11 @@ fn cleaning_text(pins: [Pin]) -> Text {
   "clean these contacts and try again: {report.pins_text(pins)}"
 }
 
+table hint_text(small_chip: SmallChipOption) -> Str {
+  :not_given             => " (if cleaning doesn't help, the ROM may be a small chip: try --small-chip)"
+  :given or :unavailable => ""
+}
+
 fn stray_text(strayed: Strayed) -> Text {
   original = strayed.original.hex(2).upper_ascii()
   outcome = if strayed.is_put_back { "was put back" } else { "couldn't be put back" }
@@ -141,10 +212,19 @@ table reason_unread(all_passed: Bool, coverage: Coverage) -> Str {
   true  | :simplest_scheme => "Leave out --quick to read all that can safely be reached."
 }
 
+fn restored_text(changed: Size) -> Text {
+  if changed == 0 { return "The save already matched, so it wasn't written." }
+  "Restored the save, changing {changed.with_noun("byte", "bytes")}."
+}
+
 fn cost_text(meter: Meter) -> Text {
   cycles = meter.reads + meter.writes + meter.resets
   writes = meter.writes.with_noun("write", "writes")
   "{cycles.with_commas()} bus cycles, including {writes}, took {meter.ticks.with_commas()} ticks."
+}
+
+fn coverage_for(is_quick: Bool) -> Coverage {
+  if is_quick { :simplest_scheme } else { :every_scheme }
 }
 
 fn run(command: Command) -> Exit {
@@ -156,16 +236,20 @@ fn run(command: Command) -> Exit {
     :dump(folder, options) => dump(
       folder.path(),
       options.out.path(),
-      if options.quick { :simplest_scheme } else { :every_scheme },
-      options.small_chip,
+      coverage_for(options.quick),
+      if options.small_chip { :given } else { :not_given },
     )
+    :restore(folder, source, options) => {
+      restore(folder.path(), source.path(), options.out.path(), coverage_for(options.quick))
+      :complete
+    }
   }
 }
 
 fn main() -> u8 {
   // A dump exits with 0 only if it was saved, and all was read under every scheme that fits.
   claim if result == 0 {
-    every prober.dump returned found { found.evidence.is_complete() }
+    restore called or every prober.dump returned found { found.evidence.is_complete() }
   }
 
   claim if result == 0 { contacts.check never failed }
@@ -173,7 +257,7 @@ fn main() -> u8 {
   claim if result == 0 { prober.dump never called or folders.save_dump returned _ }
 
   // One that's saved exits with 4 just when it may be incomplete.
-  claim every folders.save_dump(_, _, board) returned _ {
+  claim restore called or every folders.save_dump(_, _, board) returned _ {
     result == if board.is_complete { 0 } else { 4 }
   }
 

@@ -5,7 +5,7 @@ import server/scenarios { CommandResult, read_file, read_file_bytes, run_command
 import ./boards
 import ./description { Description }
 import ./image { Image }
-import ./scheme { Save, Scheme }
+import ./scheme { Register, Save, Scheme }
 import ./sim/cartridge { Condition, Dirt }
 import ./sim/mystery { random_image }
 
@@ -343,5 +343,113 @@ test "--quick changes nothing for a small chip" with scenarios {
     expect outcome == run_command("dump cart -o quick --small-chip --quick")
       and outcome.exit_code == 4
     expect read_file("out/board.json") == read_file("quick/board.json")
+  })
+}
+
+// The cartridge has a blank save, and the folder `old` has its ROM and an earlier save.
+fn with_lost_save(image: Image, scene: fn()) {
+  blank = Image { ..image, save: List.filled(bus.page_size, u8('.')) }
+  scenarios.run(main, autostart: false, () => {
+    folders.save_cartridge("cart", Cartridge(blank, Condition { rom_waits: 2, save_waits: 4 }))
+    write_file("old/rom.bin", image.rom())
+    write_file("old/save.bin", image.bytes(:save))
+    scene()
+  })
+}
+
+// An image whose save differs from a blank one in just this many bytes.
+fn played(board: Scheme, changed: Size = bus.page_size) -> Image {
+  var image = random_image(board)
+  var save = List.filled(bus.page_size, u8('.'))
+  for offset in reader.scattered_offsets[..changed] {
+    byte = image.bytes(:save)[offset]
+    save[offset] = if byte == '.' { 0 } else { byte }
+  }
+
+  image.save = save
+  image
+}
+
+const open_save = Scheme { ..boards.plain, save: Save { at: :x6000, gate: :always_open } }
+
+fn files_in(folder: Path) -> List<(Text, List<u8>)> {
+  io.list_names(folder).map(name => (name, io.read("{folder}/{name}")))
+}
+
+// What a dump printed, with this line above the last.
+fn with_line(dumped: CommandResult, line: Str) -> Text {
+  var lines = dumped.stdout.lines().map(printed => "{printed}\n")
+  lines.insert(lines.size - 1, "{line}\n")
+  lines.join("")
+}
+
+fn all_but_cost(stdout: Str) -> Str { stdout.trim_end().cut_last('\n').0 }
+
+test "a restore backs up the cartridge and puts the save back, and a second has nothing to do"
+    with scenarios {
+  set_time_limit(120s)
+  over_register = Scheme {
+    banks: 2,
+    fixed_bank: :first,
+    register: Register { ..boards.by_data, at: :upper_half },
+    save: Save { at: :x8000, gate: :register_bit },
+  }
+
+  (board, changed, amount) = each(
+    (boards.keyed, 8192, "8,192 bytes"),
+    (over_register, 300, "300 bytes"),
+    (open_save, 1, "1 byte"),
+  )
+
+  with_lost_save(played(board, changed), () => {
+    (cartridge, old_files) = (files_in("cart"), files_in("old"))
+    before = run_command("dump cart -o before")
+    expect files_in("cart") == cartridge
+
+    outcome = run_command("restore cart old -o backup")
+    expect outcome.exit_code == 0 and outcome.stderr == ""
+    expect all_but_cost(outcome.stdout)
+      == all_but_cost(with_line(before, "Restored the save, changing {amount}."))
+    expect files_in("backup") == files_in("before") and files_in("old") == old_files
+    expect files_in("cart") == [cartridge[0], cartridge[1], old_files[1]]
+
+    after = run_command("dump cart -o after")
+    expect read_file_bytes("after/save.bin") == read_file_bytes("old/save.bin")
+    stdout = with_line(after, "The save already matched, so it wasn't written.")
+    expect run_command("restore cart old -o again") == CommandResult { stdout }
+  })
+}
+
+test "the last line of a restore counts the backup, the writing and the read-back" with scenarios {
+  with_lost_save(played(boards.keyed), () => {
+    expect run_command("dump cart -o before").stdout
+      .ends_with("\n87,578 bus cycles, including 74 writes, took 320,862 ticks.\n")
+
+    // That's 8,192 + 3 more writes and 4 more resets at 8 ticks, and 16,388 more reads at 5.
+    expect run_command("restore cart old -o backup").stdout
+      .ends_with("\n112,165 bus cycles, including 8,269 writes, took 468,394 ticks.\n")
+  })
+}
+
+test "a restore that's refused keeps its backup, and leaves the save alone" with scenarios {
+  elsewhere = Scheme {
+    banks: 2,
+    fixed_bank: :last,
+    register: Register { at: :xa000, source: :address_pins, past_end: :silent },
+    save: Save { at: :x4000, gate: :key },
+  }
+
+  (board, rom_seed, message) = each(
+    (elsewhere, 1, "the dump is of another ROM"),
+    (boards.plain, 0, "no save was found"),
+    (boards.lone, 0, "can't tell how to reach the save"),
+  )
+
+  with_image(random_image(board), scene: () => {
+    write_file("old/rom.bin", random_image(board, rom_seed).rom())
+    write_file("old/save.bin", List.filled(bus.page_size, u8(1)))
+    cartridge = files_in("cart")
+    expect run_command("restore cart old -o backup") == refusal(5, message)
+    expect files_in("cart") == cartridge and files_in("backup")[1..] == cartridge[1..]
   })
 }
