@@ -453,3 +453,70 @@ test "a restore that's refused keeps its backup, and leaves the save alone" with
     expect files_in("cart") == cartridge and files_in("backup")[1..] == cartridge[1..]
   })
 }
+
+fn with_dirty_cartridge(scene: fn()) {
+  image = random_image(open_save)
+  with_image(image, [Dirt { pin: :data(3), percent: 50.0 }], () => {
+    write_file("old/rom.bin", image.rom())
+    write_file("old/save.bin", image.bytes(:save))
+    scene()
+  })
+}
+
+test "a restore refuses wrong files ahead of a wrong backup, and creates nothing" with scenarios {
+  (name, sizes, rule) = each(
+    ("save.bin", [0, 8191, 8193, 16384], "must be 8 KiB"),
+    ("rom.bin", [0, 8193, 3 * 8192, 64 * 8192], "must be 1, 2, 4, 8, 16 or 32 banks of 8 KiB"),
+  )
+
+  with_dirty_cartridge(() => {
+    names = io.list_names(".")
+    for size in sizes {
+      write_file("old/{name}", List.filled(size, u8(1)))
+      for backup in ["backup", "cart"] {
+        expect run_command("restore cart old -o {backup}") == refusal(2, "\"old/{name}\" {rule}")
+      }
+    }
+
+    io.remove("old/{name}")
+    expect run_command("restore cart old -o backup")
+      == refusal(2, "\"old/{name}\": no such file or folder")
+    expect io.list_names(".") == names
+  })
+}
+
+test "a restore refuses an unusable backup before any bus cycle, and then fails as a dump does"
+    with scenarios {
+  with_dirty_cartridge(() => {
+    names = io.list_names(".")
+    expect run_command("restore cart old -o old")
+      == refusal(3, "the dump wasn't saved: it already exists")
+    for banks in [1, 2, 4, 8, 16, 32] {
+      write_file("old/rom.bin", List.filled(banks * bus.page_size, u8(1)))
+      expect run_command("restore cart old -o backup")
+        == refusal(1, "clean these contacts and try again: D3")
+    }
+
+    expect io.list_names(".") == names
+  })
+}
+
+test "a restore has no --small-chip, and doesn't hint at it" with scenarios {
+  with_lost_save(boards.repeating(played(open_save), 0x1000), () => {
+    expect run_command("restore cart old -o backup")
+      == refusal(1, "clean these contacts and try again: A12")
+    expect run_command("restore cart old -o backup --small-chip").exit_code == 2
+  })
+}
+
+test "a quick restore makes a quick backup, and succeeds" with scenarios {
+  register = Register { ..boards.by_data, past_end: :mirrored }
+  with_lost_save(played(Scheme { ..boards.keyed, banks: 2, register }), () => {
+    before = run_command("dump cart -o before --quick")
+    outcome = run_command("restore cart old -o backup --quick")
+    expect before.exit_code == 4 and outcome.exit_code == 0
+    expect all_but_cost(outcome.stdout)
+      == all_but_cost(with_line(before, "Restored the save, changing 8,192 bytes."))
+    expect read_file_bytes("cart/save.bin") == read_file_bytes("old/save.bin")
+  })
+}
