@@ -1,6 +1,7 @@
 import file_details
 import json
 import sim
+import tasks
 import server/scenarios { CommandResult, read_file, read_file_bytes, run_command, write_file }
 import ./boards
 import ./description { Description }
@@ -518,5 +519,92 @@ test "a quick restore makes a quick backup, and succeeds" with scenarios {
     expect all_but_cost(outcome.stdout)
       == all_but_cost(with_line(before, "Restored the save, changing 8,192 bytes."))
     expect read_file_bytes("cart/save.bin") == read_file_bytes("old/save.bin")
+  })
+}
+
+test "a cartridge keeps a save that was partly written, and the backup has the old one"
+    with scenarios {
+  image = random_image(open_save)
+  game = SavedGame { rom: image.rom(), save: random_image(open_save, 1).bytes(:save) }
+
+  // This noise lets the backup through, and then sends a write to another byte.
+  dirt = Dirt { pin: :address(3), percent: 0.005 }
+  var chip = Cartridge(image, Condition { rom_waits: 2, dirt: [dirt], noise_seed: 22 })
+  scenarios.run(main, autostart: false, () => {
+    folders.save_cartridge("cart", chip)
+    write_file("old/rom.bin", game.rom)
+    write_file("old/save.bin", game.save)
+    expect run_command("restore cart old -o backup") == refusal(
+      6,
+      "the save may be partly written, so clean the contacts and restore again "
+        + "(the old one is in the backup)",
+    )
+
+    with Bus = edit chip {
+      expect writer.restore(restoration.plan(prober.dump(), game)) fails writer.PartlyWritten {}
+    }
+
+    expect chip.image.save != image.save and chip.image.save != game.save
+    expect read_file_bytes("cart/save.bin") == chip.image.save
+    expect read_file_bytes("backup/save.bin") == image.save
+
+    // If the file can't be replaced either, both failures are told.
+    folders.replace_save("cart", copy image.bytes(:save))
+    file_details.chmod("cart", 0o500)
+    expect run_command("restore cart old -o second").stderr.ends_with(
+      "in the backup); the cartridge didn't keep its new save: \"cart/save.bin\": access is denied\n"
+    )
+  })
+}
+
+test "a save.bin that can't be replaced fails the restore, unless it needn't be" with scenarios {
+  with_lost_save(played(open_save), () => {
+    cartridge = files_in("cart")
+    file_details.chmod("cart", 0o500)
+    expect run_command("restore cart old -o backup")
+      == refusal(6, `the cartridge didn't keep its new save: "cart/save.bin": access is denied`)
+    expect files_in("cart") == cartridge and files_in("backup")[1..] == cartridge[1..]
+    expect run_command("restore cart backup -o second").exit_code == 0
+  })
+}
+
+test "wherever a restore is stopped, the old save is in the cartridge or in the backup"
+    with scenarios {
+  set_time_limit(120s)
+  with_lost_save(played(open_save), () => {
+    (lost, wanted) = (io.read("cart/save.bin"), io.read("old/save.bin"))
+    var operation = 1
+    loop {
+      write_file("cart/save.bin", lost)
+      (outcome, seen) = sim.pause_at_file_operation(
+        operation,
+        1m,
+        () => run_command("restore cart old -o backup{operation}"),
+        _ => (read_file_bytes("cart/save.bin"), read_file_bytes("backup{operation}/save.bin")),
+      )
+
+      expect outcome.exit_code == 0
+      (save, backup) = seen else return  // It has no more operations.
+      expect save == lost or (save == wanted and backup == lost)
+      operation += 1
+    }
+  })
+}
+
+test "two restores at once leave one of their saves whole, and lose no other" with scenarios {
+  with_lost_save(played(open_save), () => {
+    write_file("other/rom.bin", io.read("old/rom.bin"))
+    write_file("other/save.bin", List.filled(bus.page_size, u8(1)))
+    lost = read_file_bytes("cart/save.bin")
+    (one, another) = tasks.all(
+      () => run_command("restore cart old -o first"),
+      () => run_command("restore cart other -o second"),
+    )
+
+    expect one.exit_code == 0 and another.exit_code == 0
+    expect ["old", "other"].any(
+      name => read_file_bytes("{name}/save.bin") == read_file_bytes("cart/save.bin")
+    )
+    expect ["first", "second"].any(name => read_file_bytes("{name}/save.bin") == lost)
   })
 }

@@ -43,6 +43,18 @@ cmp largest/rom.bin largest-dump/rom.bin
 cmp largest/save.bin largest-dump/save.bin
 expect_text out 'One scheme fits.'
 
+# Its battery is changed. Every byte that's put back then closes the gate, which is the most work.
+head -c 8192 /dev/zero > blank
+cp blank largest/save.bin
+expect_exit 0 "$PROGRAM" restore largest largest-dump -o largest-backup
+expect_text out 'Restored the save, changing 8,192 bytes.'
+cmp largest/save.bin largest-dump/save.bin
+cmp blank largest-backup/save.bin
+
+# A report that can't be printed doesn't keep a save from being put back.
+expect_exit 101 sh -c '"$PROGRAM" restore largest largest-backup -o unreported-backup > /dev/full'
+cmp blank largest/save.bin
+
 # The smallest ROM, which leaves the most schemes.
 mkdir smallest
 head -c 8192 largest/rom.bin > smallest/rom.bin
