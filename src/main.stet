@@ -50,7 +50,7 @@ table Exit         | code: u8 {
   not_restored     | 6
 }
 
-data Failure { exit: Exit, message: Text }
+data Failure { exit: Exit, message: Text } where exit != :complete
 
 // Whether the command has --small-chip, and if so, whether it was given.
 type SmallChipOption = given | not_given | unavailable
@@ -106,6 +106,10 @@ fn back_up_and_write(
   game: SavedGame,
   coverage: Coverage,
 ) -> (Description, Size) {
+  claim if succeeds { contacts.check never failed }
+  claim if succeeds { prober.dump never failed and folders.save_dump never failed }
+  claim if succeeds { folders.save_dump returned _ }
+
   (found, board) = dump_into(backup, edit cartridge, coverage, :unavailable)
   plan = restoration.plan(found, game) catch refusal {
     fail Failure { exit: :refused, message: refusal.message }
@@ -151,6 +155,10 @@ fn dump_into(
       image == found.image and board == described
     }
   }
+
+  claim if succeeds { prober.dump never failed and folders.save_dump never failed }
+  claim if succeeds { small_chip == :given or contacts.check never failed }
+  claim if succeeds { folders.save_dump returned _ }
 
   folders.rehearse_save(out) catch e { fail dump_not_saved(e) }
 

@@ -41,6 +41,8 @@ pub fn dump(coverage: Coverage = :every_scheme, allows_small_chip: Bool = false)
       or (allows_small_chip and contacts.check failed contacts.Fault(:looks_small(_)))
   }
 
+  claim if succeeds { allows_small_chip or contacts.check never failed }
+
   // The dump names just the pins that were left unchecked.
   claim if succeeds {
     result.unchecked_pins.is_empty() == contacts.check never failed
