@@ -65,6 +65,7 @@ fn dump(folder: Path, out: Path, coverage: Coverage, small_chip: SmallChipOption
   claim never uses Cartridge.read except [dump_into]
   claim never uses Cartridge.write except [dump_into]
   claim never uses Cartridge.reset except [dump_into]
+  claim never uses files except [files.read, folders.rehearse_save, folders.save_dump]
 
   // What's printed is what was found.
   claim before report.report(board) { description.describe returned board }
@@ -77,6 +78,31 @@ fn dump(folder: Path, out: Path, coverage: Coverage, small_chip: SmallChipOption
 }
 
 fn restore(folder: Path, source: Path, backup: Path, coverage: Coverage) {
+  claim never uses Cartridge.read except [back_up_and_write]
+  claim never uses Cartridge.write except [back_up_and_write]
+  claim never uses Cartridge.reset except [back_up_and_write]
+  claim before back_up_and_write(out, _, game) {
+    out == backup and folders.load_saved_game(source) returned game
+  }
+
+  // All that's saved is the backup and the cartridge's save.bin.
+  claim never uses files except [
+    files.read,
+    folders.rehearse_save,
+    folders.save_dump,
+    folders.replace_save,
+  ]
+  claim before folders.save_dump(out) { out == backup }
+  claim before folders.replace_save(at) { at == folder }
+
+  // However it ends, the chip is remembered, and that comes before any print.
+  claim after back_up_and_write returned _ { remember(folder) called }
+  claim after back_up_and_write failed _ { remember(folder) called }
+  claim before Console.print { remember returned _ }
+  claim if succeeds {
+    writer.restore returned _ and folders.replace_save never failed
+  }
+
   var cartridge = load_cartridge(folder)
   game = folders.load_saved_game(source) catch e {
     fail Failure { exit: :bad_input, message: "{e}" }
@@ -106,6 +132,19 @@ fn back_up_and_write(
   game: SavedGame,
   coverage: Coverage,
 ) -> (Description, Size) {
+  // It's only a dump until the old save is in the backup and the ROM has matched.
+  claim never uses Cartridge.write except [dump_into, writer.restore]
+  claim before writer.restore(plan) {
+    contacts.check never failed and any dump_into(out) returned dumped {
+      out == backup
+        and dumped.0.image.rom() == game.rom
+        and dumped.0.image.save == plan.current
+        and dumped.0.evidence.remaining == plan.schemes
+        and plan.wanted == game.save
+    }
+  }
+
+  claim if succeeds { writer.restore returned _ }
   claim if succeeds { contacts.check never failed }
   claim if succeeds { prober.dump never failed and folders.save_dump never failed }
   claim if succeeds { folders.save_dump returned _ }
@@ -126,6 +165,11 @@ fn back_up_and_write(
 
 // A real chip would keep what was written to it, so the simulated one's file has to.
 fn remember(folder: Path, loaded: PageBytes?, cartridge: Cartridge) {
+  claim before folders.replace_save(_, save) { save == cartridge.image.save and save != loaded }
+  claim if succeeds and cartridge.image.save is some(save) and save != loaded {
+    folders.replace_save(folder, save) returned _
+  }
+
   if cartridge.image.save is some(save) and save != loaded {
     folders.replace_save(folder, save) catch e {
       fail Failure { exit: :not_restored, message: "the cartridge didn't keep its new save: {e}" }
@@ -158,7 +202,7 @@ fn dump_into(
 
   claim if succeeds { prober.dump never failed and folders.save_dump never failed }
   claim if succeeds { small_chip == :given or contacts.check never failed }
-  claim if succeeds { folders.save_dump returned _ }
+  claim if succeeds { folders.save_dump(out, result.0.image) returned _ }
 
   folders.rehearse_save(out) catch e { fail dump_not_saved(e) }
 
@@ -267,6 +311,11 @@ fn main() -> u8 {
   // One that's saved exits with 4 just when it may be incomplete.
   claim restore called or every folders.save_dump(_, _, board) returned _ {
     result == if board.is_complete { 0 } else { 4 }
+  }
+
+  // A restore exits with 0 only if the save was read as the file's, and the cartridge kept it.
+  claim if result == 0 {
+    restore never called or (writer.restore returned _ and folders.replace_save never failed)
   }
 
   command = cli.read<Command>("prober") catch e { return cli.report(e) }

@@ -3,8 +3,10 @@ import random
 import /src/bus { Bus, Offset, Pin, Pull, Region, Waits, Write }
 import /src/image { Image }
 import /src/probe
+import /src/restoration { Restoration }
 import /src/scheme { Latches }
 import /src/stray
+import /src/writer
 
 // A dirty contact is open on this percentage of bus cycles, so one at 100 is dead.
 pub data Dirt { pin: Pin, percent: F64 } where 0.0 <= percent <= 100.0, "percent must be 0 to 100"
@@ -182,4 +184,35 @@ pub fn dropouts_hit_only_watched_bytes(
     }
 
   cartridge.write(write.address, write.value)
+}
+
+// And for one of a restore's batches: each byte that it's meant for becomes the file's, and no
+// other byte changes.
+pub fn batch_lands_on_its_bytes(edit cartridge: Cartridge, writes: [Write], plan: Restoration) {
+  proved require cartridge.condition.dirt.is_empty() and plan.schemes.has(cartridge.image.scheme)
+  proved require writer.is_batch(writes, plan)
+  claim has_taken(old cartridge.image, cartridge.image, writes, plan)
+
+  spec before = cartridge.image
+  cartridge.reset()
+  for i, write in writes {
+    invariant cartridge.latches == probe.latches_after(cartridge.image.scheme, writes[..i])
+    invariant has_taken(before, cartridge.image, writes[..i], plan)
+
+    cartridge.write(write.address, write.value)
+  }
+}
+
+spec fn has_taken(before: Image, after: Image, writes: [Write], plan: Restoration) -> Bool {
+  after.scheme == before.scheme
+    and after.banks == before.banks
+    and before.save is some(earlier)
+    and after.save is some(save)
+    and every offset: Offset {
+      is_meant = any i in plan.opener.writes.size..writes.size {
+        writes[i].address == plan.region.address(offset)
+      }
+
+      save[offset] == if is_meant { plan.wanted[offset] } else { earlier[offset] }
+    }
 }
