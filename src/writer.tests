@@ -4,7 +4,7 @@ import ./bus { Region, Waits }
 import ./glitches { Dropout, Glitchy }
 import ./image { Image }
 import ./prober { Coverage }
-import ./restoration { SavedGame }
+import ./restoration { Refusal, SavedGame }
 import ./scheme { Register, Save, Source, Span }
 import ./sim/cartridge { Cartridge, Condition, Dirt, Meter }
 import ./sim/mystery { random_image }
@@ -43,6 +43,18 @@ fn restore_onto(
   }
 }
 
+// Restores the save, unless a quick dump leaves it in doubt by taking it for padding in the window.
+fn is_within_reach(image: Image, save: [u8], condition: Condition, coverage: Coverage) -> Bool {
+  _ = restore_onto(image, save, condition, coverage) catch Refusal.out_of_reach {
+    backup = with Bus = Cartridge(image, condition) { prober.dump(coverage) }
+    expect coverage == :simplest_scheme and image.scheme.save?.at == bus.window
+    expect backup.evidence.remaining.any(other => other.save != image.scheme.save)
+    return false
+  }
+
+  true
+}
+
 test "any board with a save takes another, however it's padded" (
   board: Scheme,
   fills: List<Fill>,
@@ -56,7 +68,15 @@ test "any board with a save takes another, however it's padded" (
   scheme = Scheme { ..board, save: board.save else Save { at: :x6000, gate: :key } }
   image = boards.padded_image(scheme, fills, save_fill, seed)
   condition = Condition { rom_waits, save_waits, noise_seed: seed }
-  _ = restore_onto(image, other_save(seed), condition, coverage)
+  _ = is_within_reach(image, other_save(seed), condition, coverage)
+}
+
+test "a blank save among unused banks is out of a quick dump's reach, but not a full one's" {
+  save = Save { at: :x8000, gate: :register_bit }
+  register = Register { ..boards.by_data, past_end: :mirrored }
+  image = boards.padded_image(Scheme { banks: 2, fixed_bank: :first, register, save }, [])
+  expect not is_within_reach(image, other_save(), Condition {}, :simplest_scheme)
+  expect is_within_reach(image, other_save(), Condition {}, :every_scheme)
 }
 
 test "a register that shares the save's addresses doesn't shut it out, behind any gate" {
