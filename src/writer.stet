@@ -66,6 +66,7 @@ fn write_changes(plan: Restoration, changes: [Write]) {
 
   var batch = copy plan.opener
   for i, change in changes {
+    // The save is open for the next change, or the batch would have been sent.
     invariant is_batch(batch.writes, plan) and leaves_open(batch.writes, plan.region, plan.schemes)
 
     batch.writes.push(change)

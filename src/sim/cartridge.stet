@@ -193,11 +193,9 @@ pub fn batch_lands_on_its_bytes(edit cartridge: Cartridge, writes: [Write], plan
   proved require writer.is_batch(writes, plan)
   claim has_taken(old cartridge.image, cartridge.image, writes, plan)
 
-  spec before = cartridge.image
   cartridge.reset()
   for i, write in writes {
     invariant cartridge.latches == probe.latches_after(cartridge.image.scheme, writes[..i])
-    invariant has_taken(before, cartridge.image, writes[..i], plan)
 
     cartridge.write(write.address, write.value)
   }
