@@ -66,6 +66,8 @@ fn dump(folder: Path, out: Path, coverage: Coverage, small_chip: SmallChipOption
   claim never uses Cartridge.write except [dump_into]
   claim never uses Cartridge.reset except [dump_into]
   claim never uses files except [files.read, folders.rehearse_save, folders.save_dump]
+  claim before folders.rehearse_save(at) { at == out }
+  claim before folders.save_dump(at) { at == out }
 
   // What's printed is what was found.
   claim before report.report(board) { description.describe returned board }
@@ -98,6 +100,12 @@ fn restore(folder: Path, source: Path, backup: Path, coverage: Coverage) {
   // However it ends, the chip is remembered, and that comes before any print.
   claim after back_up_and_write returned _ { remember(folder) called }
   claim after back_up_and_write failed _ { remember(folder) called }
+  claim before remember(_, loaded, chip) {
+    (any load_cartridge(at) returned first { at == folder and first.image.save == loaded })
+      and (every back_up_and_write(_, left) returned _ { left.image == chip.image })
+      and (every back_up_and_write(_, left) failed _ { left.image == chip.image })
+  }
+
   claim before Console.print { remember returned _ }
   claim if succeeds {
     writer.restore returned _ and folders.replace_save never failed
@@ -133,7 +141,9 @@ fn back_up_and_write(
   coverage: Coverage,
 ) -> (Description, Size) {
   // It's only a dump until the old save is in the backup and the ROM has matched.
+  claim never uses Cartridge.read except [dump_into, writer.restore]
   claim never uses Cartridge.write except [dump_into, writer.restore]
+  claim never uses Cartridge.reset except [dump_into, writer.restore]
   claim before writer.restore(plan) {
     contacts.check never failed and any dump_into(out) returned dumped {
       out == backup
