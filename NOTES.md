@@ -1,9 +1,12 @@
 # Notes
 
+## Open question
+Should `peek` ever make writes that could change the save? Its ticket says that it makes my writes, but doesn't lift rule 1. So for now it refuses them, with 5. That includes `0000=0A 2000=03` on a board with a keyed save at 6000, since one dropout of A14 would carry the second write onto the open save. The other order is fine.
+
 ## Rules that must always hold
 These are about a board in the catalog. The dropouts under "What isn't promised" in README.md are accepted risks.
 
-1. My saved game is never disturbed, unless I ask for a restore (rules 9 to 12). A probe is sent only if it's harmless under every scheme that remains. The one exception is a save that's always open: a write that one dropout could move onto it is still made, since a register at a lower address can't be found or loaded any other way. A byte that's hit is put back at once, and I'm told.
+1. My saved game is never disturbed, unless I ask for a restore (rules 9 to 12). A probe is sent only if it's harmless under every scheme that remains, and the writes that I give `peek` are a probe too. The one exception is a save that's always open: a write that one dropout could move onto it is still made, since a register at a lower address can't be found or loaded any other way. Each byte that's hit is put back at once, and I'm told.
 2. Two banks are called identical only if every one of their bytes was read and is the same.
 3. Every scheme that fits the evidence is reported, so my board's real scheme is never ruled out.
 4. A byte that came too late, or over a dirty data contact, never gets into my dump.
@@ -15,6 +18,7 @@ These are about a board in the catalog. The dropouts under "What isn't promised"
 10. Each write that's meant for my save lands on it, at the right byte, under every scheme that fits.
 11. A restore succeeds only if every byte of the save was read as equal to the file's, after the last write to it.
 12. Once a restore has begun writing, its last bus cycle is a reset, whatever happened.
+13. Each byte that `peek` prints is the one that's at that address after a reset and just my writes.
 
 ## Other rules
 - When several schemes fit, rom.bin and save.bin follow the simplest: the fewest banks, then no register, then no save.
@@ -24,7 +28,7 @@ These are about a board in the catalog. The dropouts under "What isn't promised"
 - A dirty pin may get clean ones named beside it, if they'd cause the same misread. That's common on a padded ROM, and rare on a full one.
 - The speed that's reported is the slower chip's, so it suits both the ROM and the save. Each is still read at its own.
 - A miss is never retried at a slower speed. Once a chip has been timed, any miss in its bytes stops the dump with 1. The message gives an address if no pin can be named.
-- If a write strays onto the save, the message gives the address and the byte that was there, and says whether it was put back.
+- For each write that strays onto the save, the message gives the address and the byte that was there, and says whether it was put back.
 - Address pins are checked only once the data pins have passed.
 - A board with no register and a save that's always open exits with 4, since a register at the save's addresses can't safely be ruled out.
 - `make`, `dump` and `restore` never replace a folder, and a new one appears whole or not at all.
@@ -34,3 +38,7 @@ These are about a board in the catalog. The dropouts under "What isn't promised"
 - A cartridge with no save gets `can't tell how to reach the save`, and not `no save was found`, if a scheme with one still fits. A ROM of one bank always does.
 - The save is read back at the speed that's reported. It isn't timed again, since that would take a miss for a slow chip.
 - However `restore` ends, the cartridge's save.bin is replaced whole if the chip's bytes have changed, even by a write that strayed during the backup. If that fails, the exit code is 6, and the message starts with any earlier failure. A run that's killed before then leaves the old save.bin, as if nothing had been written.
+- `peek` checks ADDRESS, then each WRITE, and then the cartridge's files. It quotes the first that's wrong.
+- `peek` refuses a cartridge that looks small, even with no WRITE.
+- With no WRITE, `peek` reads no bank in full. Before any write, it reads what's in view at a reset, as a dump does, since the save's protection rests on that. On a ROM of one or two banks, that can be all of it.
+- `peek` then probes only until my writes are known to be safe. It reads further banks only if they look too alike for fingerprints to settle that, and it refuses only writes that a whole dump couldn't show to be safe.
