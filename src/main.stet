@@ -12,7 +12,7 @@ import ./report
 import ./restoration { SavedGame }
 import ./sim/cartridge { Cartridge, Meter }
 import ./sim/mystery
-import ./stray { Strayed }
+import ./stray { Hit, Strayed }
 import ./writer
 
 // Reads out a simulated game cartridge, without disturbing its saved game, or puts one back.
@@ -262,10 +262,14 @@ table hint_text(small_chip: SmallChipOption) -> Str {
 }
 
 fn stray_text(strayed: Strayed) -> Text {
-  original = strayed.original.hex(2).upper_ascii()
-  outcome = if strayed.is_put_back { "was put back" } else { "couldn't be put back" }
-  "a write strayed onto the save at {report.address_text(strayed.address)}, "
-    + "whose byte {original} {outcome}, so clean the contacts"
+  places = strayed.hits.map(hit_text).join(", and ")
+  "a write strayed onto the save {places}, so clean the contacts"
+}
+
+fn hit_text(hit: Hit) -> Text {
+  original = hit.original.hex(2).upper_ascii()
+  outcome = if hit.is_put_back { "was put back" } else { "couldn't be put back" }
+  "at {report.address_text(hit.address)}, whose byte {original} {outcome}"
 }
 
 table reason_unread(all_passed: Bool, coverage: Coverage) -> Str {

@@ -2,14 +2,17 @@
 //
 // An open address pin counts as 1, so a write for 2000 lands at 6000 if A14 drops out. A register
 // at 2000 can't be loaded without that risk. So the bytes that a probe could hit are read before
-// and after it, and one that was hit is put back. That's a write to the save too, so it mustn't
+// and after it, and any that was hit is put back. That's a write to the save too, so it mustn't
 // rest on one reading, which two dropouts in a row can send to another address.
 import ./bus { Bus, PageBytes, Region, Write }
 import ./evidence { Evidence, was_seen_at_reset }
 import ./probe { Probe }
 import ./reader
 
-pub data Strayed { address: u16, original: u8, is_put_back: Bool }
+pub data Hit { address: u16, original: u8, is_put_back: Bool }
+
+// If a probe has several writes to one region, one contact can move them all.
+pub data Strayed { hits: List<Hit> }
 
 // Whether open address pins could move a write from this region onto the save.
 pub fn could_stray(from: Region, save: Region) -> Bool { (from.start & ~save.start) == 0 }
@@ -53,16 +56,22 @@ pub fn send_watched(sent: Probe, evidence: Evidence) {
   }
 
   sent.send()
+  var hits = List<Hit>()
   for i, now in read_each(addresses) {
     if now == originals[i] { continue }
 
     // Unless a write of ours explains the change, and it lasts, it's a read that was wrong.
     address = addresses[i]
     is_explained = sent.writes.any(write => landing(write, save) == address and write.value == now)
-    if not is_explained or not mostly_reads_as(address, now) { fail reader.Unsteady { address } }
-
-    fail Strayed { address, original: originals[i], is_put_back: put_back(address, originals[i]) }
+    if is_explained and mostly_reads_as(address, now) {
+      original = originals[i]
+      hits.push(Hit { address, original, is_put_back: put_back(address, original) })
+    } else if hits.is_empty() {
+      fail reader.Unsteady { address }
+    }
   }
+
+  if not hits.is_empty() { fail Strayed { hits } }
 }
 
 spec fn was_read(address: u16, byte: u8) -> Bool { reader.read_byte(address) returned byte }

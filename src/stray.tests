@@ -27,13 +27,25 @@ test "a write that lands on the save is undone and reported" {
   var glitchy = Glitchy(image, Dropout { pin: :address(14), on: :write(1) })
   with Bus = edit glitchy {
     expect send_watched(writes_around(:x6000), first_look_at(image, :x6000)) fails Strayed {
-      address: 0x6001,
-      original: 0xff,
-      is_put_back: true,
+      hits: [Hit { address: 0x6001, original: 0xff, is_put_back: true }],
     }
   }
 
   expect glitchy.inner.image == image
+}
+
+test "several writes that one contact moves onto the save are all undone and reported" {
+  image = with_open_save(:x6000)
+  addresses: List<u16> = [0x2000, 0x3fff, 0x2000, 0x2001]
+  sent = Probe { writes: addresses.map(address => Write { address, value: 3 }) }
+  landed: List<u16> = [0x6000, 0x7fff, 0x6001]
+  hits = landed.map(address => Hit { address, original: 0xff, is_put_back: true })
+  var cartridge = Cartridge(image, Condition { dirt: [Dirt { pin: :address(14), percent: 100.0 }] })
+  with Bus = edit cartridge {
+    expect send_watched(sent, first_look_at(image, :x6000)) fails Strayed { hits }
+  }
+
+  expect cartridge.image == image
 }
 
 test "the save survives any one contact, however often it's open" {
