@@ -1,5 +1,5 @@
-// Runs a whole dump. All that it knows of the cartridge comes through the Bus port.
-import ./bus { Bus, Pin, Region, Waits }
+// Runs a whole dump, or a peek. All that it knows of the cartridge comes through the Bus port.
+import ./bus { Bus, Offset, Pin, Region, Waits }
 import ./contacts
 import ./content { Content, Sample }
 import ./evidence { Evidence, Sighting, is_read_from }
@@ -8,6 +8,8 @@ import ./padding
 import ./planner { Step }
 import ./probe { Probe }
 import ./reader
+import ./request { Request }
+import ./scheme { Scheme }
 import ./stray
 
 // `image` follows the simplest scheme that fits, and holds every page that was read in full.
@@ -21,7 +23,10 @@ pub type Dump {
 
 pub data NoSchemeFits {}
 
-type Depth = fingerprint | whole
+// Why a peek's writes weren't made, going by the schemes that still fit.
+pub type Unsafe = lands_on_save | lands_after_dropout
+
+type Depth = fingerprint | whole | only(List<Offset>)
 
 // The waits that the ROM needs, and that the slowest chip timed so far does.
 data Timing { rom: Waits, slowest_chip: Waits }
@@ -102,6 +107,62 @@ pub fn dump(coverage: Coverage = :every_scheme, allows_small_chip: Bool = false)
   Dump { waits: timing.slowest_chip, unchecked_pins, evidence, image }
 }
 
+// Returns the bytes of the line, or none if the board is silent there.
+pub fn peek(request: Request) -> List<u8>? {
+  contacts.check()
+  rom_waits = reader.find_speed(bus.fixed_region)
+  var timing = Timing { rom: rom_waits, slowest_chip: rom_waits }
+
+  // A reset alone is safe under every scheme, so it takes no evidence.
+  var evidence = Evidence()
+  if not request.probe.writes.is_empty() { vet(request.probe, edit timing, edit evidence) }
+
+  read_line(request, edit timing, evidence)
+}
+
+// Takes a dump's steps, but only until the probe is known to be safe, or known not to be.
+fn vet(asked: Probe, edit timing: Timing, edit evidence: Evidence) {
+  carry_out(Step { probe: Probe {}, regions: Region.all }, :whole, edit timing, edit evidence)
+  padding.try_hidden_pins(evidence, timing.rom)
+
+  while hazard(asked, evidence.remaining) is some(reason) {
+    if planner.separating_step(evidence) is some(trial) {
+      carry_out(trial, :fingerprint, edit timing, edit evidence)
+      continue
+    }
+
+    // Full reads can tell look-alike pages apart, which helps only if some scheme is safe.
+    if evidence.remaining.all(scheme => hazard(asked, [scheme]) is not none) { fail reason }
+    step = planner.reading_step(evidence, evidence.remaining) else fail reason
+    carry_out(step, :whole, edit timing, edit evidence)
+  }
+}
+
+fn hazard(asked: Probe, schemes: [Scheme]) -> Unsafe? {
+  if not asked.is_harmless(schemes) { return :lands_on_save }
+  if asked.tolerates_dropouts(schemes) { none } else { :lands_after_dropout }
+}
+
+// Two dropouts can fool one look. In a dump, the thousands of reads around them give such a contact
+// away. A line has too few for that, so it's looked at this many times.
+const line_looks = 4
+
+fn read_line(request: Request, edit timing: Timing, evidence: Evidence) -> List<u8>? {
+  depth = Depth.only(request.offsets())
+  content = look(request.probe, request.region(), depth, edit timing, evidence)
+  for _ in 1..line_looks {
+    if look(request.probe, request.region(), depth, edit timing, evidence) != content {
+      fail reader.Unsteady { address: request.address }
+    }
+  }
+
+  match content {
+    :silent => none
+    :sampled(samples) => samples.map(sample => sample.byte)
+    :whole(_) => panic("only a line was read")
+  }
+}
+
 spec fn was_seen(sighting: Sighting) -> Bool {
   Sighting { probe, region, content } = sighting
   look(probe, region) returned content
@@ -179,7 +240,12 @@ fn look(
 
   may_be_save = evidence.remaining.any(scheme => sent.page_at(scheme, region) == :save)
   waits = if may_be_save { timing.save_waits(region, depth) } else { timing.rom }
-  offsets = if depth == :whole { reader.every_offset } else { evidence.fingerprint_offsets }
+  offsets = match depth {
+    :whole => reader.every_offset
+    :fingerprint => evidence.fingerprint_offsets
+    :only(chosen) => chosen
+  }
+
   bytes = reader.skim(region, offsets, waits)
   stray.send_watched(sent, evidence)
   reader.confirm(region, offsets, waits, bytes)
@@ -187,14 +253,14 @@ fn look(
 
   match depth {
     :whole => :whole(bytes)
-    :fingerprint =>
+    :fingerprint | :only(_) =>
       :sampled(List.filled_by(offsets.size, i => Sample { offset: offsets[i], byte: bytes[i] }))
   }
 }
 
-// The save's chip may be slower than the ROM's, but timing it costs more than a fingerprint does.
+// The save's chip may be slower than the ROM's, but timing it costs more than a few bytes do.
 fn Timing.save_waits(edit self, region: Region, depth: Depth) -> Waits {
-  if depth == :fingerprint { return bus.slowest }
+  if depth is not :whole { return bus.slowest }
 
   waits = reader.find_speed(region)
   @slowest_chip = max(@slowest_chip, waits)
