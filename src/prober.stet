@@ -144,13 +144,15 @@ fn hazard(asked: Probe, schemes: [Scheme]) -> Unsafe? {
 }
 
 // Two dropouts can fool one look. In a dump, the thousands of reads around them give such a contact
-// away. A line has too few for that, so it's looked at this many times.
-const line_looks = 4
+// away. A line has too few for that, so it's looked at again, until it has had over 120 reads.
+fn looks_needed(content: Content) -> Int {
+  if content is :silent { 32 } else { 4 }
+}
 
 fn read_line(request: Request, edit timing: Timing, evidence: Evidence) -> List<u8>? {
   depth = Depth.only(request.offsets())
   content = look(request.probe, request.region(), depth, edit timing, evidence)
-  for _ in 1..line_looks {
+  for _ in 1..looks_needed(content) {
     if look(request.probe, request.region(), depth, edit timing, evidence) != content {
       fail reader.Unsteady { address: request.address }
     }

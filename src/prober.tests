@@ -496,3 +496,69 @@ test "a peek reads further banks if they look too alike to show whether its writ
   saving = Scheme { ..board, save: Save { at: :x8000, gate: :register_bit } }
   expect peek_at(padded_image(saving, fills), asked).0 == :lands_after_dropout
 }
+
+// Whether the peek stopped, or else showed the right line.
+fn stops_or_is_right(asked: Request, expected: List<u8>?) -> Bool {
+  line = peek(asked) catch _ { return true }
+  line == expected
+}
+
+test "a peek writes nothing over a dirty contact" {
+  (image, asked) = (random_image(boards.keyed), request_for("8000 2000=03"))
+  pin = bus.pins[each(0..24)]
+  var cartridge = Cartridge(image, Condition { dirt: [Dirt { pin, percent: each(10.0, 100.0) }] })
+  with Bus = edit cartridge { expect peek(asked) fails contacts.Fault(_) }
+  expect cartridge.meter.writes == 0
+}
+
+test "a contact that seldom drops out ends a peek, or leaves its line and the save right" (
+  scheme: Scheme,
+  writes: FewWrites,
+  region: Region,
+  pin: bus.Pin,
+  rarity: Rarity,
+  seed: Int,
+) {
+  set_time_limit(120s)
+  (image, asked) = (random_image(scheme, seed), request_of(region, 0, writes))
+  dirt = Dirt { pin, percent: F64(rarity) / 100.0 }
+  var cartridge = Cartridge(image, Condition { dirt: [dirt], noise_seed: seed })
+  expected = plain_peek(image, asked)
+  expect with Bus = edit cartridge { stops_or_is_right(asked, expected) }
+  expect cartridge.image == image
+}
+
+// A long dropout can make both passes of a look agree on another line, or on silence.
+test "no dropout while a line is read gets a wrong one shown" {
+  set_time_limit(120s)
+  (image, asked) = (random_image(boards.keyed), request_for(each("8000 2000=02", "6000 0000=0A")))
+  (expected, known) = (plain_peek(image, asked), dump_of(image).0.evidence)
+  for pin in bus.pins {
+    for from in 0..160 by 3 {
+      for length in [1, 2, 20, 40, 80] {
+        var glitchy = Glitchy(image, Dropout { pin, on: :run(from, length) })
+        var timing = Timing { rom: 0, slowest_chip: 0 }
+        line = with Bus = edit glitchy { read_line(asked, edit timing, known) } catch _ { continue }
+        expect line == expected
+      }
+    }
+  }
+}
+
+test "a peek's writes that stray onto a save that's always open are all put back" {
+  image = random_image(Scheme { ..boards.keyed, save: Save { at: :x6000, gate: :always_open } })
+  asked = request_for("8000 2000=01 3FFF=02")
+  (_, meter) = peek_at(image, asked)
+  var most_hits = 0
+  for before_end in 1..50 {
+    from = meter.reads + meter.writes - before_end
+    var glitchy = Glitchy(image, Dropout { pin: :address(14), on: :run(from, length: 2) })
+    _ = with Bus = edit glitchy { peek(asked) } catch e {
+      if e is stray.Strayed(strayed) { most_hits = max(most_hits, strayed.hits.size) }
+    }
+
+    expect glitchy.inner.image == image
+  }
+
+  expect most_hits == 2
+}
