@@ -9,6 +9,7 @@ import ./folders
 import ./prober { Coverage }
 import ./reader
 import ./report
+import ./request
 import ./restoration { SavedGame }
 import ./sim/cartridge { Cartridge, Meter }
 import ./sim/mystery
@@ -20,6 +21,8 @@ type Command =
   | make(cartridge: cli.File, Make)  // create a folder that holds a random cartridge
   | dump(cartridge: cli.File, Dump)  // work out a cartridge's board, and read its contents
   | restore(cartridge: cli.File, dump: cli.File, Restore)  // put a dump's saved game back
+  // show the 16 bytes at an address, after writes such as 2000=03
+  | peek(cartridge: cli.File, address: cli.AnyText, write: List<cli.AnyText>)
 
 data Make {
   seed: Int = 0,  // the same seed makes the same cartridge
@@ -48,6 +51,7 @@ table Exit         | code: u8 {
   maybe_incomplete | 4
   refused          | 5
   not_restored     | 6
+  not_printed      | 101
 }
 
 data Failure { exit: Exit, message: Text } where exit != :complete
@@ -216,23 +220,32 @@ fn dump_into(
 
   folders.rehearse_save(out) catch e { fail dump_not_saved(e) }
 
-  found = with Bus = edit cartridge { prober.dump(coverage, small_chip == :given) } catch e {
-    message = match e {
-      contacts.Fault(:no_answer) => "nothing answers, so reseat the cartridge"
-      contacts.Fault(:suspect(pins)) => cleaning_text(pins)
-      contacts.Fault(:looks_small(pins)) => cleaning_text(pins) + hint_text(small_chip)
-      reader.Unsteady(unsteady) =>
-        "reads at {report.address_text(unsteady.address)} disagree, so clean the contacts"
-      Strayed(strayed) => stray_text(strayed)
-      prober.NoSchemeFits(_) => "no known scheme fits, or a contact is dirty, so probing stopped"
-    }
-
-    fail Failure { exit: :unreadable, message }
-  }
+  found = explain_faults(small_chip, () => {
+    with Bus = edit cartridge { prober.dump(coverage, small_chip == :given) }
+  })
 
   board = description.describe(found)
   folders.save_dump(out, found.image, board) catch e { fail dump_not_saved(e) }
   (found, board)
+}
+
+fn peek(folder: Path, address: Str, writes: [Text]) {
+  asked = request.parse(address, writes) catch e {
+    fail Failure { exit: :bad_input, message: malformed_text(e) }
+  }
+
+  var cartridge = load_cartridge(folder)
+  line = explain_faults(:unavailable, () => {
+    with Bus = edit cartridge { prober.peek(asked) } catch prober.Unsafe(reason) {
+      fail Failure { exit: :refused, message: unsafe_text(reason) }
+    }
+  })
+
+  io.write_stdout("{report.line_text(asked.address, line)}\n") catch e {
+    fail Failure { exit: :not_printed, message: "the line wasn't printed: {e}" }
+  }
+
+  io.print_error(cost_text(cartridge.meter))
 }
 
 fn print_findings(board: Description, coverage: Coverage) {
@@ -252,6 +265,39 @@ fn dump_not_saved(reason: error.Error) -> Failure {
   Failure { exit: :not_saved, message: "the dump wasn't saved: {reason}" }
 }
 
+// Gives every command the same message for a cartridge that can't be read.
+fn explain_faults<T>(
+  small_chip: SmallChipOption,
+  work: fn() -> T fails contacts.Fault | reader.Unsteady | Strayed | prober.NoSchemeFits | Failure,
+) -> T {
+  work() catch e {
+    message = match e {
+      contacts.Fault(:no_answer) => "nothing answers, so reseat the cartridge"
+      contacts.Fault(:suspect(pins)) => cleaning_text(pins)
+      contacts.Fault(:looks_small(pins)) => cleaning_text(pins) + hint_text(small_chip)
+      reader.Unsteady(unsteady) =>
+        "reads at {report.address_text(unsteady.address)} disagree, so clean the contacts"
+      Strayed(strayed) => stray_text(strayed)
+      prober.NoSchemeFits(_) => "no known scheme fits, or a contact is dirty, so probing stopped"
+      Failure(failure) => fail failure
+    }
+
+    fail Failure { exit: :unreadable, message }
+  }
+}
+
+fn malformed_text(argument: request.Malformed) -> Text {
+  match argument {
+    :address(text) => "ADDRESS must be four hex digits that end in 0, not \"{text}\""
+    :write(text) => "a WRITE must be four hex digits, = and two more, not \"{text}\""
+  }
+}
+
+table unsafe_text(reason: prober.Unsafe) -> Str {
+  :lands_on_save       => "these writes could land on the saved game, so they weren't made"
+  :lands_after_dropout => "one dropout could carry these writes onto the saved game, so they weren't made (if one opens the save, try it last)"
+}
+
 fn cleaning_text(pins: [Pin]) -> Text {
   "clean these contacts and try again: {report.pins_text(pins)}"
 }
@@ -267,7 +313,7 @@ fn stray_text(strayed: Strayed) -> Text {
 }
 
 fn hit_text(hit: Hit) -> Text {
-  original = hit.original.hex(2).upper_ascii()
+  original = report.byte_text(hit.original)
   outcome = if hit.is_put_back { "was put back" } else { "couldn't be put back" }
   "at {report.address_text(hit.address)}, whose byte {original} {outcome}"
 }
@@ -307,6 +353,10 @@ fn run(command: Command) -> Exit {
     )
     :restore(folder, source, options) => {
       restore(folder.path(), source.path(), options.out.path(), coverage_for(options.quick))
+      :complete
+    }
+    :peek(folder, address, writes) => {
+      peek(folder.path(), address.text(), writes.map(write => write.text()))
       :complete
     }
   }

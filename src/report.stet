@@ -1,4 +1,4 @@
-// Words a board's description for the terminal.
+// Words a board's description, or a peek's line, for the terminal.
 import unicode
 import ./bus { Pin }
 import ./description { Contents, Description }
@@ -90,6 +90,12 @@ fn cells(scheme: Scheme) -> List<Text> {
   row
 }
 
+pub fn line_text(address: u16, line: List<u8>?) -> Text {
+  shown = if line is some(bytes) { bytes.map(byte_text).join(" ") } else { "no answer" }
+  "{address_text(address)}  {shown}"
+}
+
+pub fn byte_text(byte: u8) -> Text { byte.hex(2).upper_ascii() }
 pub fn pins_text(pins: [Pin]) -> Text { pins.map(pin => "{pin}").join(", ") }
 pub fn address_text(address: u16) -> Text { address.hex(4).upper_ascii() }
 fn range_text(first: u16, last: u16) -> Text { "{address_text(first)}-{address_text(last)}" }

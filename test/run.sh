@@ -43,6 +43,14 @@ cmp largest/rom.bin largest-dump/rom.bin
 cmp largest/save.bin largest-dump/save.bin
 expect_text out 'One scheme fits.'
 
+# A peek's bytes can be piped, and the line of bus cycles follows only if they were printed.
+expect_exit 0 "$PROGRAM" peek largest 9ff0 8000=1e
+bytes=$(od -An -tx1 -j $((31 * 8192 - 16)) -N 16 largest/rom.bin | tr a-f A-F)
+echo "9FF0 $bytes" | cmp - out
+expect_text err 'bus cycles'
+expect_exit 101 sh -c '"$PROGRAM" peek largest 8000 > /dev/full'
+echo "prober: the line wasn't printed: \"standard output\": the disk is full" | cmp - err
+
 # Its battery is changed. Every byte that's put back then closes the gate, which is the most work.
 head -c 8192 /dev/zero > blank
 cp blank largest/save.bin
