@@ -71,6 +71,10 @@ expect_exit 0 "$PROGRAM" dump smallest -o smallest-dump
 cmp smallest/rom.bin smallest-dump/rom.bin
 expect_text out '362 schemes fit.'
 
+# Many writes, each of which is judged under all those schemes.
+expect_exit 0 "$PROGRAM" peek smallest 8000 $(yes 2000=03 | head -n 5000)
+echo "8000 $(od -An -tx1 -N 16 smallest/rom.bin | tr a-f A-F)" | cmp - out
+
 # The largest ROM again, with its top three offset pins dead, so that it looks like a small chip.
 cp -r largest dead
 sed -i 's/"rom_waits": 2/"dirt": [{"pin": "A10", "percent": 100}, {"pin": "A11", "percent": 100}, {"pin": "A12", "percent": 100}]/' \
