@@ -230,6 +230,17 @@ fn dump_into(
 }
 
 fn peek(folder: Path, address: Str, writes: [Text]) {
+  claim never uses Cartridge.read except [prober.peek]
+  claim never uses Cartridge.write except [prober.peek]
+  claim never uses Cartridge.reset except [prober.peek]
+  claim never uses files except [files.read]
+
+  // The cartridge isn't touched unless the arguments are right, and what's shown is what was read.
+  claim before prober.peek(asked) { request.parse(address, writes) returned asked }
+  claim before report.line_text(start, line) {
+    any prober.peek(asked) returned found { start == asked.address and line == found }
+  }
+
   asked = request.parse(address, writes) catch e {
     fail Failure { exit: :bad_input, message: malformed_text(e) }
   }

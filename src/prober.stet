@@ -109,6 +109,19 @@ pub fn dump(coverage: Coverage = :every_scheme, allows_small_chip: Bool = false)
 
 // Returns the bytes of the line, or none if the board is silent there.
 pub fn peek(request: Request) -> List<u8>? {
+  // Each write is in a probe that's safe, and gets the same checks first as a dump's.
+  claim never uses Bus.write except [carry_out, read_line]
+  claim before Bus.write {
+    contacts.check returned _ and padding.try_hidden_pins returned _
+  }
+
+  claim if request.probe.writes.is_empty() { Bus.write never called }
+
+  claim before read_line { contacts.check returned _ }
+  claim if succeeds {
+    contacts.check never failed and read_line(request) returned result
+  }
+
   contacts.check()
   rom_waits = reader.find_speed(bus.fixed_region)
   var timing = Timing { rom: rom_waits, slowest_chip: rom_waits }
@@ -122,10 +135,24 @@ pub fn peek(request: Request) -> List<u8>? {
 
 // Takes a dump's steps, but only until the probe is known to be safe, or known not to be.
 fn vet(asked: Probe, edit timing: Timing, edit evidence: Evidence) {
+  proved require evidence.sightings.is_empty() and evidence.remaining.size > 0
+  claim before Bus.write { padding.try_hidden_pins returned _ }
+  claim if succeeds {
+    padding.try_hidden_pins returned _ and is_safe(asked, evidence)
+  }
+
+  claim if fails Unsafe(_) { not is_safe(asked, evidence) }
+
+  // It's judged by just what was seen.
+  claim every sighting in evidence.sightings { was_seen(sighting) }
+
   carry_out(Step { probe: Probe {}, regions: Region.all }, :whole, edit timing, edit evidence)
   padding.try_hidden_pins(evidence, timing.rom)
 
   while hazard(asked, evidence.remaining) is some(reason) {
+    invariant evidence.remaining.size > 0
+    invariant every sighting in evidence.sightings { was_seen(sighting) }
+
     if planner.separating_step(evidence) is some(trial) {
       carry_out(trial, :fingerprint, edit timing, edit evidence)
       continue
@@ -139,6 +166,8 @@ fn vet(asked: Probe, edit timing: Timing, edit evidence: Evidence) {
 }
 
 fn hazard(asked: Probe, schemes: [Scheme]) -> Unsafe? {
+  claim (result is none) == probe.is_safe_under_all(asked, schemes)
+
   if not asked.is_harmless(schemes) { return :lands_on_save }
   if asked.tolerates_dropouts(schemes) { none } else { :lands_after_dropout }
 }
@@ -150,6 +179,24 @@ fn looks_needed(content: Content) -> Int {
 }
 
 fn read_line(request: Request, edit timing: Timing, evidence: Evidence) -> List<u8>? {
+  proved require is_safe(request.probe, evidence)
+
+  // Whenever the line is read, the board has had just a reset and the request's writes.
+  claim never uses Bus.write except [stray.send_watched]
+  claim before Probe.send(sent) { sent == request.probe }
+  claim before reader.skim { Probe.send called }
+  claim if succeeds { stray.put_back never called }
+  claim if request.probe.writes.is_empty() { Bus.write never called }
+
+  claim if succeeds {
+    match result {
+      none => reader.answers(bus.region_of(request.address)) returned false
+        and reader.answers never returned true
+      some(bytes) => bytes.size == 16
+        and every i, byte in bytes { reader.both_pulls_gave(request.address + u16(i), byte) }
+    }
+  }
+
   depth = Depth.only(request.offsets())
   content = look(request.probe, request.region(), depth, edit timing, evidence)
   for _ in 1..looks_needed(content) {
@@ -232,6 +279,12 @@ fn look(
   }
 
   claim if succeeds { is_confirmed(region, result) }
+  claim if succeeds and depth is :only(offsets) {
+    result is :silent
+      or (result is :sampled(samples)
+        and samples.size == offsets.size
+        and every i, sample in samples { sample.offset == offsets[i] })
+  }
 
   stray.send_watched(sent, evidence)
   if not reader.answers(region) {
