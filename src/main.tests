@@ -708,3 +708,13 @@ test "a peek refuses writes that could change the save, and says why" with scena
     )
   })
 }
+
+test "the README's peek runs as shown" with scenarios {
+  scenarios.run(main, autostart: false, () => {
+    expect run_command("make cart --seed 1") == CommandResult {}
+    expect run_command("peek cart 8000 4003=00") == CommandResult {
+      stdout: "8000  42 5D C0 00 09 28 CF 96 C2 AD AD 1A D7 37 75 B1\n",
+      stderr: "37,988 bus cycles, including 8 writes, took 270,610 ticks.\n",
+    }
+  })
+}
