@@ -718,3 +718,76 @@ test "the README's peek runs as shown" with scenarios {
     }
   })
 }
+
+// The start of what `seq` prints.
+fn counting(size: Size) -> List<u8> {
+  var text = "", number = 0
+  while text.size < size {
+    number += 1
+    text.add("{number}\n")
+  }
+
+  copy text.bytes[..size]
+}
+
+fn counting_image(scheme: Scheme) -> Image {
+  var image = random_image(scheme)
+  rom = counting(scheme.banks * bus.page_size)
+  for bank, edit bytes in image.banks {
+    bytes.copy_from(rom[bank * bus.page_size..][..bus.page_size])
+  }
+
+  image
+}
+
+fn dirty_a15(percent: F64, noise_seed: Int) -> Condition {
+  Condition { dirt: [Dirt { pin: :address(15), percent }], noise_seed }
+}
+
+// The command names A15, and leaves every file as it was. The folder `new` has another save.
+fn expect_a15_named(image: Image, condition: Condition, command: Str) {
+  scenarios.run(main, autostart: false, () => {
+    folders.save_cartridge("cart", Cartridge(image, condition))
+    write_file("new/rom.bin", image.rom())
+    write_file("new/save.bin", counting(bus.page_size))
+    (names, cartridge) = (io.list_names("."), files_in("cart"))
+    expect run_command(command) == refusal(1, "clean these contacts and try again: A15")
+    expect io.list_names(".") == names and files_in("cart") == cartridge
+  })
+}
+
+test "a slightly dirty A15 doesn't let a restore or a peek overwrite a gated save" with scenarios {
+  (noise_seed, command) =
+    each((12478, "restore cart new -o backup"), (31127, "peek cart 8000 2000=80 8000=FF"))
+
+  blank = List.filled(bus.page_size, u8(0))
+  var save = copy blank
+  save[..16].copy_from("HIGH SCORE 9000\n")
+  scheme = Scheme { ..boards.keyed, banks: 2, save: Save { at: :x8000, gate: :register_bit } }
+  image = Image { scheme, banks: [blank, counting(bus.page_size)], save }
+  expect_a15_named(image, dirty_a15(0.7, noise_seed), command)
+}
+
+test "a slightly dirty A15 doesn't cost a dump a bank" with scenarios {
+  register = Register { ..boards.by_data, past_end: :mirrored }
+  image = counting_image(Scheme { banks: 32, fixed_bank: :last, register, save: none })
+  expect_a15_named(image, dirty_a15(1.0, 14504), "dump cart -o out")
+}
+
+// A write for 2000-3FFF loads this board's register only if A15 drops out.
+const register_at_a000 = Scheme {
+  banks: 4,
+  fixed_bank: :last,
+  register: Register { at: :xa000, source: :data_pins, past_end: :mirrored },
+  save: none,
+}
+
+// Tries this many addresses for the register, from 2000 up.
+fn sweep(writes: Size) -> Text {
+  List.filled_by(writes, i => "{(0x2000 + i).hex(4)}=03").join(" ")
+}
+
+test "a slightly dirty A15 doesn't make a peek print another bank" with scenarios {
+  image = counting_image(register_at_a000)
+  expect_a15_named(image, dirty_a15(1.0, 3), "peek cart 8000 {sweep(256)}")
+}
