@@ -266,14 +266,20 @@ test "a contact that seldom drops out ends the dump, or leaves it right" (
   expect_no_harm(image, cartridge, outcome)
 }
 
-// At this rate, 256 trials miss the pin about one time in four.
-test "however a ROM is padded, a slightly dirty offset pin is noticed before the first write" (
-  scheme: Scheme,
-  fills: List<Fill>,
-  has_vectors: Bool,
-  seed: Int,
-) {
-  set_time_limit(120s)
+// The runs that write. A restore begins with a dump.
+type Writing = dump | peek
+
+// Returns whether the run ended without a failure. No scheme has a save where the peek writes.
+fn finishes(run: Writing) -> Bool {
+  match run {
+    :dump => _ = dump() catch _ { return false }
+    :peek => _ = peek(request_for("8000 C000=03")) catch _ { return false }
+  }
+
+  true
+}
+
+fn padded_rom(scheme: Scheme, fills: [Fill], has_vectors: Bool, seed: Int) -> Image {
   var image = padded_image(scheme, fills, seed: seed)
   if has_vectors {
     for edit bank in image.banks {
@@ -281,12 +287,72 @@ test "however a ROM is padded, a slightly dirty offset pin is noticed before the
     }
   }
 
-  for pin in bus.pins[..13] {
+  image
+}
+
+// At this rate, 256 trials miss the pin about one time in four.
+test "however a ROM is padded, any slightly dirty pin is noticed before the first write" (
+  scheme: Scheme,
+  fills: List<Fill>,
+  has_vectors: Bool,
+  seed: Int,
+) {
+  set_time_limit(120s)
+  (image, run) = (padded_rom(scheme, fills, has_vectors, seed), each(Writing.all))
+  for pin in bus.pins {
     condition = Condition { dirt: [Dirt { pin, percent: 0.5 }], noise_seed: seed }
     var cartridge = Cartridge(image, condition)
-    outcome: Dump? = with Bus = edit cartridge { dump() } catch _ { none }
-    expect outcome is none and cartridge.meter.writes == 0
+    expect not with Bus = edit cartridge { finishes(run) }
+    expect cartridge.meter.writes == 0
   }
+}
+
+// Counts each pin's trials: the reads before the first write that its dropout would have changed.
+type Tally { inner: Cartridge, trials: List<Int> = List.filled(bus.pins.size, 0) }
+
+fn read_at_reset(image: Image, address: u16, pull: bus.Pull) -> u8 {
+  page = image.scheme.page_at(scheme.Latches {}, bus.region_of(address))
+    else return pull.applied_to(0, undriven: 0xff)
+  image.bytes(page)[address % bus.page_size]
+}
+
+Tally is Bus {
+  fn read(edit self, address: u16, waits: Waits, pull: bus.Pull) -> u8 {
+    byte = with Bus = edit @inner { Bus.read(address, waits, pull) }
+    if @inner.meter.writes > 0 { return byte }
+    for i, pin in bus.pins {
+      if_open = match pin {
+        :address(bit) => read_at_reset(@inner.image, address | (u16(1) << bit), pull)
+        :data(bit) => pull.applied_to(byte, undriven: u8(1) << bit)
+      }
+
+      if if_open != byte { @trials[i] += 1 }
+    }
+
+    byte
+  }
+
+  fn write(edit self, address: u16, value: u8) {
+    with Bus = edit @inner { Bus.write(address, value) }
+  }
+
+  fn reset(edit self) {
+    with Bus = edit @inner { Bus.reset() }
+  }
+}
+
+// No number of runs could show odds this long, so they're worked out from the trials.
+test "0.5% dirt on any pin gets as far as a write in under one run in a billion" (
+  scheme: Scheme,
+  fills: List<Fill>,
+  has_vectors: Bool,
+  run: Writing,
+  seed: Int,
+) {
+  set_time_limit(120s)
+  var tally = Tally { inner: Cartridge(padded_rom(scheme, fills, has_vectors, seed)) }
+  expect with Bus = edit tally { finishes(run) }
+  for trials in tally.trials { expect F64(0.995).pow(F64(trials)) < 1e-9 }
 }
 
 test "a dirty A14 that passes the check is noticed before the first write" {
