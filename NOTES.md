@@ -10,7 +10,7 @@ These are about a board in the catalog. The dropouts under "What isn't promised"
 2. Two banks are called identical only if every one of their bytes was read and is the same.
 3. Every scheme that fits the evidence is reported, so my board's real scheme is never ruled out.
 4. A byte that came too late, or over a dirty data contact, never gets into my dump.
-5. Nothing is written to my cartridge unless every contact has passed its check, whatever options I give.
+5. Nothing is written to my cartridge until every contact has passed its check, whatever options I give. That means trying it hard enough to catch one that's open on 0.5% of cycles, in all but about one run in a billion.
 6. If part of my cartridge may not have been read, I'm told.
 7. If my output folder is unusable from the start, my cartridge isn't touched.
 8. A dump with an unchecked contact names it, and is never called complete.
@@ -30,6 +30,7 @@ These are about a board in the catalog. The dropouts under "What isn't promised"
 - A miss is never retried at a slower speed. Once a chip has been timed, any miss in its bytes stops the dump with 1. The message gives an address if no pin can be named.
 - For each write that strays onto the save, the message gives the address and the byte that was there, and says whether it was put back.
 - Address pins are checked only once the data pins have passed.
+- A small chip's dump and a peek with no WRITE never write, so they skip A15's further trials, and a slightly dirty A15 can pass.
 - A board with no register and a save that's always open exits with 4, since a register at the save's addresses can't safely be ruled out.
 - `make`, `dump` and `restore` never replace a folder, and a new one appears whole or not at all.
 - Any output that a save can't begin on is refused before the first bus cycle, even one in a folder that can't be written. Wrong arguments or cartridge files are reported first. A disk that's too full for the files is noticed only at the end.

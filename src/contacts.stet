@@ -6,9 +6,13 @@ import ./reader { Reading }
 // runs.
 const trials = 256
 
-// A pin that spoils this many of another's trials is sure to fail its own, so it can be left to
-// them.
-const many_misreads = 32
+// Before a write, each contact needs this many more. One that's open on 0.5% of cycles then gets
+// through in under one run in a billion.
+pub const further_trials = 4096
+
+// A pin that spoils one in this many of another's trials is sure to fail its own, so it can be left
+// to them.
+const frequent = 8
 
 // A chip of 4, 2 or 1 KiB repeats within its bank, and has no use for these pins.
 const idle_on_small_chips: List<List<Pin>> = [
@@ -22,12 +26,15 @@ pub type Unchecked = List<Pin> where it.size > 0
 
 pub type Fault = no_answer | suspect(List<Pin>) | looks_small(Unchecked)
 
-pub fn check() {
+// Whether the run goes on to write if the check passes.
+pub type Purpose = reading | writing
+
+pub fn check(purpose: Purpose) {
   claim never uses Bus.write
 
   // The address pins are judged by the data that comes back, so the data pins go first.
   var suspects = suspect_data_pins()
-  if suspects.is_empty() { suspects = suspect_address_pins() }
+  if suspects.is_empty() { suspects = suspect_address_pins(purpose) }
   if not suspects.is_empty() { fail Fault.suspect(suspects) }
 }
 
@@ -44,7 +51,7 @@ fn suspect_data_pins() -> List<Pin> {
   bus.pins.filter(pin => pin is :data(bit) and ((ever_open >> bit) & 1) == 1)
 }
 
-fn suspect_address_pins() -> List<Pin> {
+fn suspect_address_pins(purpose: Purpose) -> List<Pin> {
   var suspects = Set<Pin>(), survey = Survey {}
   for bit in 0..16 {
     witness = survey.find_witness(bit) else {
@@ -52,12 +59,16 @@ fn suspect_address_pins() -> List<Pin> {
       continue
     }
 
-    misreads = witness.misreads()
+    // The other pins get their further trials as the ROM is read, but A15 is high all through that.
+    // It comes last, so a cartridge that looks small, and is never written to, is spared them.
+    needs_more = bit == 15 and purpose == :writing and suspects.is_empty()
+    reads = if needs_more { trials + further_trials } else { trials }
+    misreads = witness.misreads(reads)
     if misreads.is_empty() { continue }
 
     survey.unsteady_at = witness.address
     var culprits = survey.culprits(witness, misreads)
-    if misreads.size >= many_misreads { culprits.retain(pin => pin == :address(bit)) }
+    if misreads.size >= reads / frequent { culprits.retain(pin => pin == :address(bit)) }
     suspects.extend(culprits)
   }
 
@@ -157,9 +168,9 @@ fn Witness.is_mimicked_by_data_pin(self, misread: u8) -> Bool {
   any bit in 0..8 { @with_data_open(bit) == misread }
 }
 
-fn Witness.misreads(self) -> List<u8> {
+fn Witness.misreads(self, reads: Size) -> List<u8> {
   var misreads = List<u8>()
-  for _ in 0..trials {
+  for _ in 0..reads {
     byte = slow_read(@address, @pull)
     if byte != @expected { misreads.push(byte) }
   }

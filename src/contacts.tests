@@ -8,7 +8,7 @@ import ./sim/mystery { random_image }
 
 fn check_with(image: Image, dirty: [Pin] = [], percent: F64 = 100.0) {
   condition = Condition { rom_waits: 7, dirt: dirty.map(pin => Dirt { pin, percent }) }
-  with Bus = Cartridge(image, condition) { check() }
+  with Bus = Cartridge(image, condition) { check(each(Purpose.all)) }
 }
 
 fn blank_image(padding: u8) -> Image {
@@ -34,7 +34,7 @@ test "a dirty or dead pin is named, and no other" {
 
 // Returns the pins that the check names. It may pass, or stop without naming any.
 fn named_by_check() -> List<Pin> {
-  check() catch e {
+  check(:writing) catch e {
     if e is Fault(:suspect(pins)) { return pins }
     if e is Fault(:looks_small(pins)) { return pins }
   }
@@ -80,7 +80,7 @@ test "a dropout that can't be put down to any pin still fails the check" {
   // The data pins' trials are over, and this is the first read of the search for a witness.
   dropout = Dropout { pin: :address(0), on: :read(2 * trials) }
   with Bus = Glitchy(random_image(boards.keyed), dropout) {
-    expect check() fails reader.Unsteady { address: 0xfffe }
+    expect check(:writing) fails reader.Unsteady { address: 0xfffe }
   }
 }
 
@@ -129,6 +129,6 @@ test "a small chip doesn't look small if another pin is dirty or dead" {
 test "a small chip doesn't look small after one dropout that can't be put down to any pin" {
   dropout = Dropout { pin: :address(0), on: :read(2 * trials) }
   with Bus = Glitchy(boards.repeating(random_image(boards.keyed), 0x1000), dropout) {
-    expect check() fails Fault.suspect([:address(12)])
+    expect check(:writing) fails Fault.suspect([:address(12)])
   }
 }

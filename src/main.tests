@@ -50,7 +50,7 @@ test "a dump has the cartridge's contents, and describes its board" with scenari
       banks  fixed  register   loaded from  past the end  save
       4      last   2000-3FFF  data pins    silent        6000-7FFF (key)
 
-      87,566 bus cycles, including 74 writes, took 319,908 ticks.
+      91,662 bus cycles, including 74 writes, took 352,676 ticks.
 
       """
     expect run_command("dump cart -o out") == CommandResult { stdout }
@@ -426,11 +426,11 @@ test "a restore backs up the cartridge and puts the save back, and a second has 
 test "the last line of a restore counts the backup, the writing and the read-back" with scenarios {
   with_lost_save(played(boards.keyed), () => {
     expect run_command("dump cart -o before").stdout
-      .ends_with("\n87,578 bus cycles, including 74 writes, took 320,862 ticks.\n")
+      .ends_with("\n91,674 bus cycles, including 74 writes, took 353,630 ticks.\n")
 
     // That's 8,192 + 3 more writes and 4 more resets at 8 ticks, and 16,388 more reads at 5.
     expect run_command("restore cart old -o backup").stdout
-      .ends_with("\n112,165 bus cycles, including 8,269 writes, took 468,394 ticks.\n")
+      .ends_with("\n116,261 bus cycles, including 8,269 writes, took 501,162 ticks.\n")
   })
 }
 
@@ -714,7 +714,7 @@ test "the README's peek runs as shown" with scenarios {
     expect run_command("make cart --seed 1") == CommandResult {}
     expect run_command("peek cart 8000 4003=00") == CommandResult {
       stdout: "8000  42 5D C0 00 09 28 CF 96 C2 AD AD 1A D7 37 75 B1\n",
-      stderr: "37,988 bus cycles, including 8 writes, took 270,610 ticks.\n",
+      stderr: "42,084 bus cycles, including 8 writes, took 303,378 ticks.\n",
     }
   })
 }

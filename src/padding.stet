@@ -4,11 +4,9 @@
 // brings the same byte and doesn't show. A pin could then be dirty enough to spoil both reads of
 // one of the few bytes that matter, and still go unnoticed.
 import ./bus { Bus, Offset, PageBytes, Waits }
+import ./contacts { further_trials }
 import ./evidence { Evidence }
 import ./reader
-
-// A contact that's open on 0.5% of cycles gets through this many about once in a billion runs.
-const trials = 4096
 
 // A0 to A12, which choose a byte within a page.
 const offset_pins = 13
@@ -26,7 +24,7 @@ pub fn try_hidden_pins(evidence: Evidence, waits: Waits) {
     best =
       places.max_by(place => (place.shows & untried).count_ones()) else panic("a ROM has bytes")
     if (best.shows & untried) == 0 { return }
-    for _ in 0..trials {
+    for _ in 0..further_trials {
       if Bus.read(best.address, waits, :up) != best.byte {
         fail reader.Unsteady { address: best.address }
       }
@@ -66,7 +64,7 @@ fn seldom_shown(places: [Place]) -> u16 {
   var pins: u16 = 0
   for bit in 0..offset_pins {
     pin = u16(1) << bit
-    if 2 * places.count(place => (place.shows & pin) != 0) < trials { pins |= pin }
+    if 2 * places.count(place => (place.shows & pin) != 0) < further_trials { pins |= pin }
   }
 
   pins

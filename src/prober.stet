@@ -37,8 +37,10 @@ pub type Coverage = every_scheme | simplest_scheme
 pub fn dump(coverage: Coverage = :every_scheme, allows_small_chip: Bool = false) -> Dump {
   claim never uses Bus.write except [carry_out]
 
-  // Whatever the options are, nothing is written unless every contact has passed.
-  claim before Bus.write { contacts.check returned _ }
+  // Whatever the options are, nothing is written unless every contact has passed all its trials.
+  claim before Bus.write {
+    contacts.check(contacts.Purpose.writing) returned _ and padding.try_hidden_pins returned _
+  }
 
   // Only a cartridge that looks small is read without passing, and only if that's allowed.
   claim before carry_out {
@@ -68,7 +70,7 @@ pub fn dump(coverage: Coverage = :every_scheme, allows_small_chip: Bool = false)
   claim if succeeds { are_all_kept(result.evidence) }
 
   var unchecked_pins = List<Pin>()
-  contacts.check() catch contacts.Fault(:looks_small(pins)) {
+  contacts.check(:writing) catch contacts.Fault(:looks_small(pins)) {
     if not allows_small_chip { fail contacts.Fault.looks_small(pins) }
     unchecked_pins = pins
   }
@@ -112,7 +114,7 @@ pub fn peek(request: Request) -> List<u8>? {
   // Each write is in a probe that's safe, and gets the same checks first as a dump's.
   claim never uses Bus.write except [carry_out, read_line]
   claim before Bus.write {
-    contacts.check returned _ and padding.try_hidden_pins returned _
+    contacts.check(contacts.Purpose.writing) returned _ and padding.try_hidden_pins returned _
   }
 
   claim if request.probe.writes.is_empty() { Bus.write never called }
@@ -122,7 +124,7 @@ pub fn peek(request: Request) -> List<u8>? {
     contacts.check never failed and read_line(request) returned result
   }
 
-  contacts.check()
+  contacts.check(if request.probe.writes.is_empty() { :reading } else { :writing })
   rom_waits = reader.find_speed(bus.fixed_region)
   var timing = Timing { rom: rom_waits, slowest_chip: rom_waits }
 

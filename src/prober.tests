@@ -86,6 +86,9 @@ test "a board that fits no scheme isn't probed" {
   }
 }
 
+// What the checks and the deduction may add, including A15's further trials.
+const extra_cycles = 9000 + 4096
+
 fn expect_few_extra_cycles(scheme: Scheme) {
   (_, meter) = dump_of(random_image(scheme))
 
@@ -99,7 +102,7 @@ fn expect_few_extra_cycles(scheme: Scheme) {
   // That save takes two probes, since one that opens it at 8000 can't safely go on to write at
   // 0000.
   if is_lone and scheme.save is none { pages += 1 }
-  expect meter.reads + meter.writes + meter.resets < 2 * 8192 * pages + 9000
+  expect meter.reads + meter.writes + meter.resets < 2 * 8192 * pages + extra_cycles
 }
 
 test "finding the scheme adds few cycles to those that read the pages" (scheme: Scheme) {
@@ -129,7 +132,7 @@ test "a quick dump skips the mirrors, and doesn't call itself complete" {
   (found, meter) = dump_of(image, coverage: :simplest_scheme)
   expect found.image == image and not found.evidence.is_complete()
   expect found.evidence.remaining.map(scheme => scheme.banks) == [4, 8, 16, 32]
-  expect meter.reads < 2 * 8192 * 5 + 9000
+  expect meter.reads < 2 * 8192 * 5 + extra_cycles
 }
 
 // Makes every page a copy of the first, apart from one byte that the first fingerprint misses.
@@ -384,7 +387,7 @@ test "a byte of the save that was misread before a probe isn't overwritten" {
 }
 
 test "padding that two dropouts bring doesn't take the place of a byte of code" {
-  try_with_dirty_a8(boards.sparse_image(), noise_seed: 2739)
+  try_with_dirty_a8(boards.sparse_image(), noise_seed: 9128)
 }
 
 test "no dropout during a write gets past the register's gate" {
@@ -526,6 +529,15 @@ test "a peek with no write makes none and reads no whole bank, in any region and
   expect refusal is none and meter.writes == 0 and meter.reads < bus.page_size
 }
 
+test "a run that never writes is spared A15's further trials" {
+  image = random_image(boards.keyed)
+  expect peek_at(image, request_for("8000")).1.reads == 5138
+
+  var small = Cartridge(boards.repeating(image, 0x1000))
+  _ = with Bus = edit small { dump(allows_small_chip: true) }
+  expect small.meter.reads == 70276
+}
+
 test "a peek with writes reads only the two banks in view, whether or not it's refused" {
   image = random_image(Scheme { ..boards.keyed, banks: 32, register: mirrored })
   (words, expected) = each(
@@ -538,7 +550,7 @@ test "a peek with writes reads only the two banks in view, whether or not it's r
   )
 
   (refusal, meter) = peek_at(image, request_for(words))
-  expect refusal == expected and meter.reads < 2 * 8192 * 2 + 9000
+  expect refusal == expected and meter.reads < 2 * 8192 * 2 + extra_cycles
 }
 
 test "a peek refuses to write to a save that's always open, or that the register has opened" {
