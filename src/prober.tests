@@ -390,6 +390,18 @@ test "padding that two dropouts bring doesn't take the place of a byte of code" 
   try_with_dirty_a8(boards.sparse_image(), noise_seed: 9128)
 }
 
+test "two dropouts on the one byte that shows a pin don't spare it its trials" {
+  var image = random_image(boards.plain)
+  for edit bank in image.banks { bank.fill(0xff) }
+  image.banks[1][0x1fff] = 0x42
+
+  // This noise lets A0 through the check, and then spoils both of the first look's reads of FFFE.
+  condition = Condition { dirt: [Dirt { pin: :address(0), percent: 0.8 }], noise_seed: 53397 }
+  var cartridge = Cartridge(image, condition)
+  with Bus = edit cartridge { expect dump() fails contacts.Fault.suspect([:address(0)]) }
+  expect cartridge.meter.writes == 0
+}
+
 test "no dropout during a write gets past the register's gate" {
   set_time_limit(120s)
   save = Save { at: :x6000, gate: :register_bit }
