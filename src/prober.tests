@@ -358,6 +358,25 @@ test "0.5% dirt on any pin gets as far as a write in under one run in a billion"
   for trials in tally.trials { expect F64(0.995).pow(F64(trials)) < 1e-9 }
 }
 
+// This is the worst luck that a dirty contact can have: it spoils the two reads of every byte
+// alike.
+test "a pin that passes the check and then stays open is noticed before the first write" (
+  scheme: Scheme,
+  fills: List<Fill>,
+  run: Writing,
+  seed: Int,
+) {
+  set_time_limit(120s)
+  image = padded_image(scheme, fills, seed: seed)
+  var checked = Cartridge(image)
+  with Bus = edit checked { contacts.check(:writing) }
+  for pin in bus.pins {
+    var glitchy = Glitchy(image, Dropout { pin, on: :run(checked.meter.reads, length: 1_000_000) })
+    expect not with Bus = edit glitchy { finishes(run) }
+    expect glitchy.inner.meter.writes == 0
+  }
+}
+
 test "a dirty A14 that passes the check is noticed before the first write" {
   scheme = Scheme {
     banks: 4,
