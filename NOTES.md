@@ -23,6 +23,7 @@ These are about a board in the catalog. The dropouts under "What isn't promised"
 ## Other rules
 - When several schemes fit, rom.bin and save.bin follow the simplest: the fewest banks, then no register, then no save.
 - An address pin that makes no difference in the banks that are in view at a reset counts as dirty, unless the cartridge looks small. So a wholly blank ROM is refused, even with `--small-chip`. A save that's always open isn't used to check a pin.
+- A pin that passed its check, and then makes no difference when those banks are read in full, is named as dirty too.
 - Any misread during the contact check keeps a cartridge from looking small, even one that can't be put down to a pin.
 - The report calls banks identical only if they are under every scheme that has them. board.json gives each scheme's own groups.
 - A dirty pin may get clean ones named beside it, if they'd cause the same misread. That's common on a padded ROM, and rare on a full one.

@@ -3,7 +3,7 @@
 // The first look at a full ROM tries each address pin thousands of times. In padding, a dropout
 // brings the same byte and doesn't show. A pin could then be dirty enough to spoil both reads of
 // one of the few bytes that matter, and still go unnoticed.
-import ./bus { Bus, Offset, PageBytes, Waits }
+import ./bus { Bus, Offset, PageBytes, Pin, Waits }
 import ./contacts { further_trials }
 import ./evidence { Evidence }
 import ./reader
@@ -14,8 +14,8 @@ const offset_pins = 13
 // A byte of the ROM, and a mask of the pins whose dropout would bring a different one.
 data Place { address: u16, byte: u8, shows: u16 }
 
-// Reads telling bytes again, until every offset pin has had its trials.
-pub fn try_hidden_pins(evidence: Evidence, waits: Waits) {
+// Reads telling bytes again, until every offset pin that passed the check has had its trials.
+pub fn try_hidden_pins(evidence: Evidence, waits: Waits, unchecked: [Pin] = []) {
   claim never uses Bus.write
 
   places = places_seen(evidence)
@@ -23,7 +23,7 @@ pub fn try_hidden_pins(evidence: Evidence, waits: Waits) {
   loop {
     best =
       places.max_by(place => (place.shows & untried).count_ones()) else panic("a ROM has bytes")
-    if (best.shows & untried) == 0 { return }
+    if (best.shows & untried) == 0 { break }
     for _ in 0..further_trials {
       if Bus.read(best.address, waits, :up) != best.byte {
         fail reader.Unsteady { address: best.address }
@@ -32,6 +32,13 @@ pub fn try_hidden_pins(evidence: Evidence, waits: Waits) {
 
     untried &= ~best.shows
   }
+
+  // Some byte showed each of these pins to the check, so it has since been misread twice alike.
+  vanished = bus.pins.filter(pin => {
+    pin is :address(bit) and ((untried >> bit) & 1) == 1 and not unchecked.has(pin)
+  })
+
+  if not vanished.is_empty() { fail contacts.Fault.suspect(vanished) }
 }
 
 fn places_seen(evidence: Evidence) -> List<Place> {

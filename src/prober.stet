@@ -81,7 +81,7 @@ pub fn dump(coverage: Coverage = :every_scheme, allows_small_chip: Bool = false)
   // What's in view is read before any write, which also gives most contacts a far longer trial.
   var evidence = Evidence()
   carry_out(Step { probe: Probe {}, regions: Region.all }, :whole, edit timing, edit evidence)
-  padding.try_hidden_pins(evidence, timing.rom)
+  padding.try_hidden_pins(evidence, timing.rom, unchecked_pins)
 
   // Every further step takes writes, which could land anywhere over an unchecked contact.
   while unchecked_pins.is_empty() {
