@@ -791,3 +791,21 @@ test "a slightly dirty A15 doesn't make a peek print another bank" with scenario
   image = counting_image(register_at_a000)
   expect_a15_named(image, dirty_a15(1.0, 3), "peek cart 8000 {sweep(256)}")
 }
+
+const too_many_writes = "a peek takes at most 256 WRITEs"
+
+test "a peek that's long enough to confirm a false hunch is refused" with scenarios {
+  scenarios.run(main, autostart: false, () => {
+    folders.save_cartridge("cart", Cartridge(counting_image(register_at_a000), dirty_a15(0.1, 158)))
+    expect run_command("peek cart 8000 {sweep(8192)}") == refusal(2, too_many_writes)
+  })
+}
+
+test "a peek takes 256 WRITEs, and refuses one more ahead of wrong files" with scenarios {
+  with_image(counting_image(register_at_a000), scene: () => {
+    expect_line("8000 {sweep(256)}", "8000  31 0A 32 0A 33 0A 34 0A 35 0A 36 0A 37 0A 38 0A")
+    for folder in ["cart", "missing"] {
+      expect run_command("peek {folder} 8000 {sweep(257)}") == refusal(2, too_many_writes)
+    }
+  })
+}
