@@ -6,8 +6,12 @@ pub const line_size = 16
 
 pub type LineStart = u16 where it % line_size == 0
 
+// With many more, even faint dirt would garble every sending alike, and the reads would agree on
+// the wrong line.
+pub const max_writes = 256
+
 // The line of bytes at this address, after this probe.
-pub data Request { address: LineStart, probe: Probe }
+pub data Request { address: LineStart, probe: Probe } where probe.writes.size <= max_writes
 
 // Holds the argument as it was given.
 pub type Malformed = address(Text) | write(Text)
