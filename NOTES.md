@@ -40,7 +40,7 @@ These are about a board in the catalog. The dropouts under "What isn't promised"
 - A cartridge with no save gets `can't tell how to reach the save`, and not `no save was found`, if a scheme with one still fits. A ROM of one bank always does.
 - The save is read back at the speed that's reported. It isn't timed again, since that would take a miss for a slow chip.
 - However `restore` ends, the cartridge's save.bin is replaced whole if the chip's bytes have changed, even by a write that strayed during the backup. If that fails, the exit code is 6, and the message starts with any earlier failure. A run that's killed before then leaves the old save.bin, as if nothing had been written.
-- `peek` checks ADDRESS, then each WRITE, and then the cartridge's files. It quotes the first that's wrong.
+- `peek` checks ADDRESS, then each WRITE, then that there are at most 256, and then the cartridge's files. It quotes the first argument that's wrong.
 - `peek` refuses a cartridge that looks small, even with no WRITE.
 - With no WRITE, `peek` reads no bank in full. Before any write, it reads what's in view at a reset, as a dump does, since the save's protection rests on that. On a ROM of one or two banks, that can be all of it.
 - `peek` then probes only until my writes are known to be safe. It reads further banks only if they look too alike for fingerprints to settle that, and it refuses only writes that a whole dump couldn't show to be safe.

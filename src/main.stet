@@ -301,6 +301,7 @@ fn malformed_text(argument: request.Malformed) -> Text {
   match argument {
     :address(text) => "ADDRESS must be four hex digits that end in 0, not \"{text}\""
     :write(text) => "a WRITE must be four hex digits, = and two more, not \"{text}\""
+    :too_many_writes => "a peek takes at most {request.max_writes} WRITEs"
   }
 }
 

@@ -100,7 +100,7 @@ pub fn Probe.tolerates_dropouts(self, schemes: [Scheme]) -> Bool {
 fn Probe.tolerates_dropout(self, scheme: Scheme, pin: Pin) -> Bool {
   claim result == spares_gated_save(scheme, @writes, pin)
 
-  // A peek can have any number of writes, so they aren't compared in pairs.
+  // A peek can have hundreds of writes, so they aren't compared in pairs.
   latest = @writes.find_last_where(write => could_reach(scheme, write, pin)) else return true
   not @writes[..latest].any(earlier => could_open(scheme, earlier, pin))
 }

@@ -13,16 +13,20 @@ pub const max_writes = 256
 // The line of bytes at this address, after this probe.
 pub data Request { address: LineStart, probe: Probe } where probe.writes.size <= max_writes
 
-// Holds the argument as it was given.
-pub type Malformed = address(Text) | write(Text)
+// Holds a wrong argument as it was given.
+pub type Malformed = address(Text) | write(Text) | too_many_writes
 
 pub fn parse(address: Str, writes: [Text]) -> Request {
+  claim if succeeds { result.probe.writes.size == writes.size <= 256 }
+  claim if fails Malformed.too_many_writes { writes.size > 256 }
+
   start = parse_line_start(address) else fail Malformed.address(address)
   var probe = Probe {}
   for text in writes {
     probe.writes.push(parse_write(text) else fail Malformed.write(text))
   }
 
+  if probe.writes.size > max_writes { fail Malformed.too_many_writes }
   Request { address: start, probe }
 }
 

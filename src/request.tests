@@ -7,7 +7,18 @@ test "any address and writes are read back in order, in either case" (
   var words: List<Text> = [start.hex(4)]
   for write in writes { words.push("{write.address.hex(4)}={write.value.hex(2)}") }
   if is_upper { words = words.map(word => word.upper_ascii()) }
-  expect parse(words[0], words[1..]) == Request { address: start, probe: Probe { writes } }
+  if writes.size > 256 {
+    expect parse(words[0], words[1..]) fails Malformed.too_many_writes
+  } else {
+    expect parse(words[0], words[1..]) == Request { address: start, probe: Probe { writes } }
+  }
+}
+
+test "too many writes are refused only once every argument has been checked" {
+  writes = List.filled(257, Text("2000=03"))
+  expect parse("8000", writes) fails Malformed.too_many_writes
+  expect parse("8008", writes) fails Malformed.address("8008")
+  expect parse("8000", writes + ["wrong"]) fails Malformed.write("wrong")
 }
 
 test "a wrong address is refused, ahead of a wrong write" {

@@ -71,9 +71,11 @@ expect_exit 0 "$PROGRAM" dump smallest -o smallest-dump
 cmp smallest/rom.bin smallest-dump/rom.bin
 expect_text out '362 schemes fit.'
 
-# Many writes, each of which is judged under all those schemes.
-expect_exit 0 "$PROGRAM" peek smallest 8000 $(yes 2000=03 | head -n 5000)
+# The most writes, each of which is judged under all those schemes.
+expect_exit 0 "$PROGRAM" peek smallest 8000 $(yes 2000=03 | head -n 256)
 echo "8000 $(od -An -tx1 -N 16 smallest/rom.bin | tr a-f A-F)" | cmp - out
+expect_exit 2 "$PROGRAM" peek smallest 8000 $(yes 2000=03 | head -n 5000)
+echo 'prober: a peek takes at most 256 WRITEs' | cmp - err
 
 # The largest ROM again, with its top three offset pins dead, so that it looks like a small chip.
 cp -r largest dead
