@@ -809,3 +809,34 @@ test "a peek takes 256 WRITEs, and refuses one more ahead of wrong files" with s
     }
   })
 }
+
+const quick_restore_refusal =
+  "the dump is of another ROM, or --quick missed part of this one (try without it)"
+
+const plain_restore_refusal =
+  "the dump is of another ROM, or was made with --quick (if so, restore it with --quick)"
+
+test "a quick restore that misses part of the ROM doesn't just blame the dump" with scenarios {
+  var image =
+    random_image(Scheme { ..register_at_a000, fixed_bank: :first, save: boards.keyed.save })
+  for bank in 1..4 {
+    image.banks[bank] = image.banks[0]
+    image.banks[bank][0] ^= u8(bank)
+  }
+
+  with_lost_save(image, () => {
+    expect run_command("restore cart old -o backup --quick") == refusal(5, quick_restore_refusal)
+    expect run_command("restore cart old -o second").exit_code == 0
+  })
+}
+
+test "a plain restore of a quick dump doesn't just call it another ROM" with scenarios {
+  register = Register { ..boards.by_data, past_end: :mirrored }
+  var image = random_image(Scheme { ..boards.keyed, banks: 2, fixed_bank: :first, register })
+  for bank, edit bytes in image.banks { bytes.copy_from("bank {bank + 1}".pad_end(bus.page_size)) }
+  with_lost_save(image, () => {
+    write_file("old/rom.bin", image.banks[0])
+    expect run_command("restore cart old -o backup") == refusal(5, plain_restore_refusal)
+    expect run_command("restore cart old -o second --quick").exit_code == 0
+  })
+}
