@@ -840,3 +840,26 @@ test "a plain restore of a quick dump doesn't just call it another ROM" with sce
     expect run_command("restore cart old -o second --quick").exit_code == 0
   })
 }
+
+// Each bank is a copy of the first, but for one byte that the first fingerprint misses.
+test "if a cartridge's own dump is refused as another ROM, the message says what will work" (
+  board: Scheme,
+  marks: List<u8>,
+) with scenarios {
+  set_time_limit(120s)
+  var image = random_image(Scheme { ..board, save: boards.keyed.save })
+  image.banks = List.filled(board.banks, image.banks[0])
+  for bank in 1..board.banks { image.banks[bank][100] ^= marks.get(bank) else 1 }
+
+  (dumped_with, restored_with, advice) =
+    each(("", "--quick", "try without it"), ("--quick", "", "restore it with --quick"))
+
+  with_image(image, scene: () => {
+    expect run_command("dump cart -o old {dumped_with}").exit_code is 0 | 4
+    outcome = run_command("restore cart old -o backup {restored_with}")
+    if not outcome.stderr.contains("another ROM") { return }
+
+    expect outcome.exit_code == 5 and outcome.stderr.contains(advice)
+    expect run_command("restore cart old -o second {dumped_with}").exit_code == 0
+  })
+}
