@@ -165,7 +165,7 @@ fn back_up_and_write(
 
   (found, board) = dump_into(backup, edit cartridge, coverage, :unavailable)
   plan = restoration.plan(found, game) catch refusal {
-    fail Failure { exit: :refused, message: refusal.message }
+    fail Failure { exit: :refused, message: refusal_text(refusal, coverage) }
   }
 
   changed = with Bus = edit cartridge { writer.restore(plan) } catch writer.PartlyWritten(_) {
@@ -303,6 +303,14 @@ fn malformed_text(argument: request.Malformed) -> Text {
     :write(text) => "a WRITE must be four hex digits, = and two more, not \"{text}\""
     :too_many_writes => "a peek takes at most {request.max_writes} WRITEs"
   }
+}
+
+// A quick dump can miss banks, so the ROMs may differ just because only one of the two was quick.
+table refusal_text(refusal: restoration.Refusal, coverage: Coverage) -> Str {
+  :another_rom  | :simplest_scheme => "the dump is of another ROM, or --quick missed part of this one (try without it)"
+  :another_rom  | :every_scheme    => "the dump is of another ROM, or was made with --quick (if so, restore it with --quick)"
+  :no_save      | _                => "no save was found"
+  :out_of_reach | _                => "can't tell how to reach the save"
 }
 
 table unsafe_text(reason: prober.Unsafe) -> Str {

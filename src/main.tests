@@ -443,7 +443,7 @@ test "a restore that's refused keeps its backup, and leaves the save alone" with
   }
 
   (board, rom_seed, message) = each(
-    (elsewhere, 1, "the dump is of another ROM"),
+    (elsewhere, 1, plain_restore_refusal),
     (boards.plain, 0, "no save was found"),
     (boards.lone, 0, "can't tell how to reach the save"),
   )

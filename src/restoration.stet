@@ -8,11 +8,7 @@ import ./scheme { Scheme }
 // A save to put back, and the ROM that it belongs to.
 pub data SavedGame { rom: List<u8>, save: PageBytes }
 
-pub table Refusal | message: Str {
-  another_rom     | "the dump is of another ROM"
-  no_save         | "no save was found"
-  out_of_reach    | "can't tell how to reach the save"
-}
+pub type Refusal = another_rom | no_save | out_of_reach
 
 // Only `plan` makes one, so whoever has one may write to the save.
 pub type Restoration {
