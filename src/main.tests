@@ -863,3 +863,16 @@ test "if a cartridge's own dump is refused as another ROM, the message says what
     expect run_command("restore cart old -o second {dumped_with}").exit_code == 0
   })
 }
+
+const save_not_looked_for = "\nSave      none in view, and a gated one wasn't looked for\n"
+
+test "--small-chip doesn't say that it found no save where it never looked" with scenarios {
+  board = Scheme { ..boards.lone, save: boards.keyed.save }
+  with_image(boards.repeating(random_image(board), 0x1000), scene: () => {
+    outcome = run_command("dump cart -o out --small-chip")
+    expect outcome.exit_code == 4 and outcome.stdout.contains(save_not_looked_for)
+    expect outcome.stdout.ends_with(
+      "\n70,306 bus cycles, including 0 writes, took 396,902 ticks.\n"
+    )
+  })
+}
