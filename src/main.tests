@@ -324,6 +324,10 @@ test "any board of small chips gives what's in view at a reset, and is never wri
     expect read_file_bytes("out/save.bin")
       == if board.save?.gate == :always_open { image.save } else { none }
 
+    // Whatever the board, the report either has the save or admits that there may be one.
+    save_line = if io.exists("out/save.bin") { "\nSave      8 KiB, " } else { save_not_looked_for }
+    expect outcome.stdout.contains(save_line)
+
     expect not saved_board().is_complete
     expect saved_board().candidates.any(candidate => candidate.scheme == board)
   })
