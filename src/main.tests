@@ -287,6 +287,7 @@ test "--small-chip changes nothing for a chip that fills its bank" with scenario
     outcome = run_command("dump cart -o out --small-chip")
     expect outcome == run_command("dump cart -o plain") and outcome.exit_code == 0
     expect outcome.stdout.contains("all passed") and outcome.stdout.contains("362 schemes fit.")
+    expect outcome.stdout.contains("\nSave             none found\n")
     expect read_file("out/board.json") == read_file("plain/board.json")
     expect read_file("out/board.json") is some(text) and not text.contains("unchecked")
   })

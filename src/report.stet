@@ -9,7 +9,7 @@ pub fn report(board: Description) -> Text {
     ["Contacts", contacts_text(board.unchecked_pins)],
     ["Speed", "{board.read_waits.with_noun("wait", "waits")} per read"],
     ["ROM", contents_text(board.rom)],
-    ["Save", if board.save is some(save) { contents_text(save) } else { "none found" }],
+    ["Save", save_text(board)],
   ]
 
   for i, group in board.identical_banks() {
@@ -41,6 +41,13 @@ fn contacts_text(unchecked: [Pin]) -> Text {
   } else {
     "{pins_text(unchecked)} unchecked, the rest passed"
   }
+}
+
+// Opening a gate takes a write, and none is made while a contact is unchecked.
+fn save_text(board: Description) -> Text {
+  if board.save is some(save) { return contents_text(save) }
+  if board.unchecked_pins.is_empty() { return "none found" }
+  "none in view, and a gated one wasn't looked for"
 }
 
 fn contents_text(contents: Contents) -> Text {
