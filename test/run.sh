@@ -91,6 +91,15 @@ expect_text out 'including 0 writes'
 expect_exit 101 sh -c '"$PROGRAM" dump smallest -o unreported > /dev/full'
 cmp smallest/rom.bin unreported/rom.bin
 
+# The runtime prints advice of its own if a link is followed out of its folder.
+cp -r smallest linked
+mv linked/rom.bin game.rom
+ln -s ../game.rom linked/rom.bin
+for command in 'peek linked 8000' 'dump linked -o nothing' 'restore linked full -o nothing'; do
+  expect_exit 2 "$PROGRAM" $command
+  echo 'prober: "linked/rom.bin" is a link to outside its folder, so copy the file in' | cmp - err
+done
+
 expect_exit 2 "$PROGRAM" dump missing -o nothing
 expect_text err 'no such file or folder'
 
