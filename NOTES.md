@@ -35,6 +35,7 @@ These are about a board in the catalog. The dropouts under "What isn't promised"
 - A board with no register and a save that's always open exits with 4, since a register at the save's addresses can't safely be ruled out.
 - `make`, `dump` and `restore` never replace a folder, and a new one appears whole or not at all.
 - Any output that a save can't begin on is refused before the first bus cycle, even one in a folder that can't be written. Wrong arguments or cartridge files are reported first. A disk that's too full for the files is noticed only at the end.
+- A link counts as leading outside its folder even if its target is missing, is in another folder that the command names, or is a link back in. Nothing outside is looked at, so a path that leaves and returns has to do so by the folder's real name or the one that I gave.
 - `restore` checks the cartridge's files, then DUMP's save.bin, then its rom.bin, and then BACKUP. It changes none of DUMP's files, but BACKUP may be a new folder inside DUMP.
 - `restore` opens the save the way that its backup read it. If no one read was of the save under every scheme that fits, the backup may not hold the old save, so it can't tell how to reach it.
 - A cartridge with no save gets `can't tell how to reach the save`, and not `no save was found`, if a scheme with one still fits. A ROM of one bank always does.

@@ -1,5 +1,6 @@
 // The folders that hold a simulated cartridge or a dump: rom.bin, any save.bin, and a JSON file.
 import error
+import file_details
 import file_trees
 import io
 import json { Json }
@@ -14,29 +15,33 @@ import ./sim/cartridge { Cartridge, Condition }
 data CartridgeFile is Json { scheme: Scheme, condition: Condition = Condition {} }
 
 pub fn load_cartridge(folder: Path) -> Cartridge {
-  file = json.decode_strict<CartridgeFile>(io.read("{folder}/cartridge.json")) catch json.Error(e) {
+  json_file: Path = "{folder}/cartridge.json"
+  refuse_link_out(folder, json_file)
+  file = json.decode_strict<CartridgeFile>(io.read(json_file)) catch json.Error(e) {
     fail error.other("cartridge.json: {e}")
   }
 
-  rom = read_exactly(folder, "rom.bin", file.scheme.banks * page_size)
+  rom = read_exactly(folder, "{folder}/rom.bin", file.scheme.banks * page_size)
+  save_file: Path = "{folder}/save.bin"
   image = Image {
     scheme: file.scheme,
     banks: List.filled_by(file.scheme.banks, bank => copy rom[bank * page_size..][..page_size]),
-    save: if file.scheme.save is none { none } else { read_exactly(folder, "save.bin", page_size) },
+    save: if file.scheme.save is none { none } else { read_exactly(folder, save_file, page_size) },
   }
 
   Cartridge(image, file.condition)
 }
 
-fn read_exactly(folder: Path, name: Str, size: Size) -> List<u8> {
-  wrong_size = error.other("{name} must be {size} bytes for this scheme")
-  bytes = read_at_most("{folder}/{name}", size) else fail wrong_size
+fn read_exactly(folder: Path, file: Path, size: Size) -> List<u8> {
+  wrong_size = error.other("{name_of(file)} must be {size} bytes for this scheme")
+  bytes = read_at_most(folder, file, size) else fail wrong_size
   if bytes.size != size { fail wrong_size }
   bytes
 }
 
 // Returns none if the file is larger.
-fn read_at_most(file: Path, size: Size) -> List<u8>? {
+fn read_at_most(folder: Path, file: Path, size: Size) -> List<u8>? {
+  refuse_link_out(folder, file)
   io.read(file, max_bytes: size) catch io.Error { reason: :too_large, .. } { none }
 }
 
@@ -44,14 +49,78 @@ fn read_at_most(file: Path, size: Size) -> List<u8>? {
 pub fn load_saved_game(folder: Path) -> SavedGame {
   save_file: Path = "{folder}/save.bin"
   wrong_save = error.other("{save_file} must be 8 KiB")
-  save = read_at_most(save_file, page_size) else fail wrong_save
+  save = read_at_most(folder, save_file, page_size) else fail wrong_save
   if save.size != page_size { fail wrong_save }
 
   rom_file: Path = "{folder}/rom.bin"
   wrong_rom = error.other("{rom_file} must be 1, 2, 4, 8, 16 or 32 banks of 8 KiB")
-  rom = read_at_most(rom_file, max_banks * page_size) else fail wrong_rom
+  rom = read_at_most(folder, rom_file, max_banks * page_size) else fail wrong_rom
   if rom.size % page_size != 0 or BankCount.of(rom.size / page_size) is none { fail wrong_rom }
   SavedGame { rom, save }
+}
+
+// The limits don't let a link be followed out of its folder. But any call that tries also prints
+// advice for a programmer, so such a link has to be found first.
+fn refuse_link_out(folder: Path, file: Path) {
+  if leads_outside(folder, name_of(file)) {
+    fail error.other("{file} is a link to outside its folder, so copy the file in")
+  }
+}
+
+// The system gives up on a path after this many.
+const max_links = 40
+
+// Follows the links by hand, and looks at nothing outside the folder.
+fn leads_outside(folder: Path, name: Str) -> Bool {
+  var passed = List<Text>(), ahead: List<Text> = [name], links = 0, has_left = false
+  while not ahead.is_empty() {
+    next = ahead.remove(0)
+    if next == "/" or (next == ".." and passed.is_empty()) {
+      ahead = way_back(folder, ahead) else return true
+      passed.clear()
+      has_left = true
+    } else if next == ".." {
+      _ = passed.pop()
+    } else {
+      passed.push(next)
+      path = folder.inside(passed.join("/")) else panic("they're all plain names")
+
+      // A dead end after it has left suggests that it went to another folder of the same name.
+      entry = file_details.metadata(path, follow: false) else return has_left
+      if entry.kind != :link { continue }
+
+      _ = passed.pop()
+      links += 1
+      if links > max_links { return has_left }
+      target = system.decode_file_name(file_details.link_target(path))
+      if target.strip_prefix("{io.real_path(folder)}/") is some(below) {
+        passed.clear()
+        ahead = names_in(below) + ahead
+      } else {
+        ahead = names_in(target) + ahead
+        if target.starts_with("/") { ahead.insert(0, "/") }
+      }
+    }
+  }
+
+  false
+}
+
+// Other links can give the folder other paths, which can't be looked at. So a path that has left is
+// taken to come back where it has the folder's name, and the limits have the last word.
+fn way_back(folder: Path, ahead: [Text]) -> List<Text>? {
+  if ahead.is_empty() { return none }
+  own_names = [folder.display(), io.real_path(folder)].filter_map(path => names_in(path).last())
+  at = try ahead[..ahead.size - 1].find_last_where(name => own_names.has(name))
+  copy ahead[at + 1..]
+}
+
+fn name_of(file: Path) -> Text {
+  names_in(file.display()).last() else panic("a file has a name")
+}
+
+fn names_in(path: Str) -> List<Text> {
+  path.split('/').filter(name => name is not "" | ".").map(name => Text(name))
 }
 
 pub fn replace_save(cartridge_folder: Path, save: PageBytes) {
