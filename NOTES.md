@@ -1,10 +1,7 @@
 # Notes
 
-## Open question
-Should `peek` ever make writes that could change the save? Its ticket says that it makes my writes, but doesn't lift rule 1. So for now it refuses them, with 5. That includes `0000=0A 2000=03` on a board with a keyed save at 6000, since one dropout of A14 would carry the second write onto the open save. The other order is fine.
-
 ## Rules that must always hold
-These are about a board in the catalog. The dropouts under "What isn't promised" in README.md are accepted risks.
+These are about a board in the catalog. The dropouts under "What isn't promised" in README.md are accepted risks, but only where the dirt is fainter than rule 5 catches.
 
 1. My saved game is never disturbed, unless I ask for a restore (rules 9 to 12). A probe is sent only if it's harmless under every scheme that remains, and the writes that I give `peek` are a probe too. The one exception is a save that's always open: a write that one dropout could move onto it is still made, since a register at a lower address can't be found or loaded any other way. Each byte that's hit is put back at once, and I'm told.
 2. Two banks are called identical only if every one of their bytes was read and is the same.
@@ -44,4 +41,4 @@ These are about a board in the catalog. The dropouts under "What isn't promised"
 - `peek` checks ADDRESS, then each WRITE, then that there are at most 256, and then the cartridge's files. It quotes the first argument that's wrong.
 - `peek` refuses a cartridge that looks small, even with no WRITE.
 - With no WRITE, `peek` reads no bank in full. Before any write, it reads what's in view at a reset, as a dump does, since the save's protection rests on that. On a ROM of one or two banks, that can be all of it.
-- `peek` then probes only until my writes are known to be safe. It reads further banks only if they look too alike for fingerprints to settle that, and it refuses only writes that a whole dump couldn't show to be safe.
+- `peek` then probes only until my writes are known to be safe. It reads further banks only if they look too alike for fingerprints to settle that, and it refuses only writes that it would still refuse after a whole dump.
