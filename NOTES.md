@@ -1,7 +1,7 @@
 # Notes
 
 ## Rules that must always hold
-These are about a board in the catalog. The dropouts under "What isn't promised" in README.md are accepted risks, but only where the dirt is fainter than rule 5 catches.
+These are about a board in the catalog. The dropouts under "What isn't promised" in README.md are accepted risks, but a run that writes has to meet rule 5 first.
 
 1. My saved game is never disturbed, unless I ask for a restore (rules 9 to 12). A probe is sent only if it's harmless under every scheme that remains, and the writes that I give `peek` are a probe too. The one exception is a save that's always open: a write that one dropout could move onto it is still made, since a register at a lower address can't be found or loaded any other way. Each byte that's hit is put back at once, and I'm told.
 2. Two banks are called identical only if every one of their bytes was read and is the same.
@@ -32,7 +32,7 @@ These are about a board in the catalog. The dropouts under "What isn't promised"
 - A board with no register and a save that's always open exits with 4, since a register at the save's addresses can't safely be ruled out.
 - `make`, `dump` and `restore` never replace a folder, and a new one appears whole or not at all.
 - Any output that a save can't begin on is refused before the first bus cycle, even one in a folder that can't be written. Wrong arguments or cartridge files are reported first. A disk that's too full for the files is noticed only at the end.
-- A link counts as leading outside its folder even if its target is missing, is in another folder that the command names, or is a link back in. Nothing outside is looked at, so a path that leaves and returns has to do so by the folder's real name or the one that I gave.
+- A link counts as leading outside its folder even if its target is missing, is in another folder that the command names, or is a link back in. Nothing outside is looked at, so a path that leaves and returns has to do so by the folder's real name or the one that I gave. If it really leads to another folder of that name, and both folders have the file that it names, it's still refused with 2, but below the runtime's own advice.
 - `restore` checks the cartridge's files, then DUMP's save.bin, then its rom.bin, and then BACKUP. It changes none of DUMP's files, but BACKUP may be a new folder inside DUMP.
 - `restore` opens the save the way that its backup read it. If no one read was of the save under every scheme that fits, the backup may not hold the old save, so it can't tell how to reach it.
 - A cartridge with no save gets `can't tell how to reach the save`, and not `no save was found`, if a scheme with one still fits. A ROM of one bank always does.
