@@ -881,3 +881,110 @@ test "--small-chip doesn't say that it found no save where it never looked" with
     )
   })
 }
+
+test "a whole report gives the identical banks, and a restore adds one line to it" with scenarios {
+  var image = random_image(boards.keyed)
+  image.banks[2] = image.banks[1]
+  var game = copy image.bytes(:save)
+  game[100] ^= 1
+  findings = """
+    Contacts         all passed
+    Speed            4 waits per read
+    ROM              32 KiB, CRC-32 aeb20360
+    Save             8 KiB, CRC-32 e65de10f
+    Identical banks  1 = 2
+
+    One scheme fits.
+    banks  fixed  register   loaded from  past the end  save
+    4      last   2000-3FFF  data pins    silent        6000-7FFF (key)
+
+    """
+
+  with_cartridge(cartridge_json(condition: `"rom_waits": 1, "save_waits": 4`), () => {
+    write_file("cart/rom.bin", image.rom())
+    expect run_command("dump cart -o out") == CommandResult {
+      stdout: "{findings}\n91,672 bus cycles, including 74 writes, took 287,718 ticks.\n",
+    }
+
+    expect files_in("out")[1..] == files_in("cart")[1..]
+
+    write_file("old/rom.bin", image.rom())
+    write_file("old/save.bin", game)
+    expect run_command("restore cart old -o backup") == CommandResult {
+      stdout: "{findings}\nRestored the save, changing 1 byte.\n"
+        + "108,068 bus cycles, including 78 writes, took 369,722 ticks.\n",
+    }
+
+    expect read_file_bytes("cart/save.bin") == game and files_in("backup") == files_in("out")
+  })
+}
+
+test "a quick dump's report says how to read the rest" with scenarios {
+  register = Register { at: :xa000, source: :address_pins, past_end: :mirrored }
+  image = random_image(Scheme { ..boards.plain, register })
+  scenarios.run(main, autostart: false, () => {
+    folders.save_cartridge("cart", Cartridge(image, Condition { rom_waits: 3 }))
+    stdout = """
+      Contacts  all passed
+      Speed     3 waits per read
+      ROM       16 KiB, CRC-32 11065c4e
+      Save      none found
+
+      5 schemes fit. The files follow the first, which is the simplest.
+      banks            fixed  register   loaded from   past the end  save
+      2, 4, 8, 16, 32  last   A000-BFFF  address pins  mirrored      none
+
+      The dump may be incomplete: some memory wasn't read under 4 of these.
+      Leave out --quick to read all that can safely be reached.
+
+      43,368 bus cycles, including 118 writes, took 210,546 ticks.
+
+      """
+    expect run_command("dump cart -o out --quick") == CommandResult { exit_code: 4, stdout }
+    expect files_in("out")[1..] == files_in("cart")[1..]
+  })
+}
+
+test "a report says so if a register could be hidden under the save" with scenarios {
+  scenarios.run(main, autostart: false, () => {
+    folders.save_cartridge("cart", Cartridge(random_image(open_save), Condition { save_waits: 2 }))
+    stdout = """
+      Contacts  all passed
+      Speed     2 waits per read
+      ROM       16 KiB, CRC-32 11065c4e
+      Save      8 KiB, CRC-32 074ec768
+
+      19 schemes fit. The files follow the first, which is the simplest.
+      banks            fixed  register   loaded from              past the end  save
+      2                last   none       -                        -             6000-7FFF (always open)
+      2, 4, 8, 16, 32  last   6000-7FFF  data pins, address pins  mirrored      6000-7FFF (always open)
+      2, 4, 8, 16      last   6000-7FFF  data pins, address pins  silent        6000-7FFF (always open)
+
+      The dump may be incomplete: some memory wasn't read under 14 of these.
+      Reaching it would take a write that lands on the saved game.
+
+      60,240 bus cycles, including 118 writes, took 159,282 ticks.
+
+      """
+    expect run_command("dump cart -o out") == CommandResult { exit_code: 4, stdout }
+    expect files_in("out")[1..] == files_in("cart")[1..]
+  })
+}
+
+test "a write that strays onto the save stops a dump, and nothing is saved" with scenarios {
+  var image = random_image(Scheme { ..open_save, register: boards.by_data })
+  if edit image.save is some(save) { save[7] = 0x6b }
+
+  // This noise lets A14 through its trials, and then opens it during a write for 2007.
+  condition = Condition { dirt: [Dirt { pin: :address(14), percent: 0.005 }], noise_seed: 12130 }
+  scenarios.run(main, autostart: false, () => {
+    folders.save_cartridge("cart", Cartridge(image, condition))
+    (names, cartridge) = (io.list_names("."), files_in("cart"))
+    expect run_command("dump cart -o out") == refusal(
+      1,
+      "a write strayed onto the save at 6007, whose byte 6B was put back, so clean the contacts",
+    )
+
+    expect io.list_names(".") == names and files_in("cart") == cartridge
+  })
+}
