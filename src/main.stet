@@ -11,7 +11,7 @@ import ./reader
 import ./report
 import ./request
 import ./restoration { SavedGame }
-import ./sim/cartridge { Cartridge, Meter }
+import ./sim/cartridge { Cartridge }
 import ./sim/mystery
 import ./stray { Hit, Strayed }
 import ./writer
@@ -78,8 +78,8 @@ fn dump(folder: Path, out: Path, coverage: Coverage, small_chip: SmallChipOption
 
   var cartridge = load_cartridge(folder)
   (_, board) = dump_into(out, edit cartridge, coverage, small_chip)
-  print_findings(board, coverage)
-  Console.print(cost_text(cartridge.meter))
+  Console.print(report.report(board, coverage))
+  Console.print(report.cost_text(cartridge.meter))
   if board.is_complete { :complete } else { :maybe_incomplete }
 }
 
@@ -132,9 +132,9 @@ fn restore(folder: Path, source: Path, backup: Path, coverage: Coverage) {
   remember(folder, loaded, cartridge)
 
   // A print can end the program, so there's none until all of that is done.
-  print_findings(board, coverage)
-  Console.print(restored_text(changed))
-  Console.print(cost_text(cartridge.meter))
+  Console.print(report.report(board, coverage))
+  Console.print(report.restored_text(changed))
+  Console.print(report.cost_text(cartridge.meter))
 }
 
 // Returns the backup's description, and how many bytes were changed.
@@ -256,16 +256,7 @@ fn peek(folder: Path, address: Str, writes: [Text]) {
     fail Failure { exit: :not_printed, message: "the line wasn't printed: {e}" }
   }
 
-  io.print_error(cost_text(cartridge.meter))
-}
-
-fn print_findings(board: Description, coverage: Coverage) {
-  Console.print(report.report(board).trim_end())
-  if not board.is_complete {
-    Console.print(reason_unread(all_passed: board.unchecked_pins.is_empty(), coverage: coverage))
-  }
-
-  Console.print("")
+  io.print_error(report.cost_text(cartridge.meter))
 }
 
 fn load_cartridge(folder: Path) -> Cartridge {
@@ -336,23 +327,6 @@ fn hit_text(hit: Hit) -> Text {
   original = report.byte_text(hit.original)
   outcome = if hit.is_put_back { "was put back" } else { "couldn't be put back" }
   "at {report.address_text(hit.address)}, whose byte {original} {outcome}"
-}
-
-table reason_unread(all_passed: Bool, coverage: Coverage) -> Str {
-  false | _                => "Nothing was written, since a contact is unchecked. If it's dead, part of every page is missing."
-  true  | :every_scheme    => "Reaching it would take a write that lands on the saved game."
-  true  | :simplest_scheme => "Leave out --quick to read all that can safely be reached."
-}
-
-fn restored_text(changed: Size) -> Text {
-  if changed == 0 { return "The save already matched, so it wasn't written." }
-  "Restored the save, changing {changed.with_noun("byte", "bytes")}."
-}
-
-fn cost_text(meter: Meter) -> Text {
-  cycles = meter.reads + meter.writes + meter.resets
-  writes = meter.writes.with_noun("write", "writes")
-  "{cycles.with_commas()} bus cycles, including {writes}, took {meter.ticks.with_commas()} ticks."
 }
 
 fn coverage_for(is_quick: Bool) -> Coverage {

@@ -1,10 +1,13 @@
-// Words a board's description, or a peek's line, for the terminal.
+// Words what a command prints when it succeeds.
 import unicode
 import ./bus { Pin }
 import ./description { Contents, Description }
+import ./prober { Coverage }
 import ./scheme { Gate, Scheme, Source }
+import ./sim/cartridge { Meter }
 
-pub fn report(board: Description) -> Text {
+// It ends with a line break, which sets it off from the lines that follow.
+pub fn report(board: Description, coverage: Coverage) -> Text {
   var facts: List<List<Text>> = [
     ["Contacts", contacts_text(board.unchecked_pins)],
     ["Speed", "{board.read_waits.with_noun("wait", "waits")} per read"],
@@ -30,9 +33,16 @@ pub fn report(board: Description) -> Text {
   if not board.is_complete {
     unsure = board.candidates.count(candidate => not candidate.unread_pages.is_empty())
     text += "\nThe dump may be incomplete: some memory wasn't read under {unsure} of these.\n"
+    text += "{reason_unread(all_passed: board.unchecked_pins.is_empty(), coverage: coverage)}\n"
   }
 
   text
+}
+
+table reason_unread(all_passed: Bool, coverage: Coverage) -> Str {
+  false | _                => "Nothing was written, since a contact is unchecked. If it's dead, part of every page is missing."
+  true  | :every_scheme    => "Reaching it would take a write that lands on the saved game."
+  true  | :simplest_scheme => "Leave out --quick to read all that can safely be reached."
 }
 
 fn contacts_text(unchecked: [Pin]) -> Text {
@@ -95,6 +105,17 @@ fn cells(scheme: Scheme) -> List<Text> {
   })
 
   row
+}
+
+pub fn restored_text(changed: Size) -> Text {
+  if changed == 0 { return "The save already matched, so it wasn't written." }
+  "Restored the save, changing {changed.with_noun("byte", "bytes")}."
+}
+
+pub fn cost_text(meter: Meter) -> Text {
+  cycles = meter.reads + meter.writes + meter.resets
+  writes = meter.writes.with_noun("write", "writes")
+  "{cycles.with_commas()} bus cycles, including {writes}, took {meter.ticks.with_commas()} ticks."
 }
 
 pub fn line_text(address: u16, line: List<u8>?) -> Text {
