@@ -1,19 +1,17 @@
 import cli
-import error
 import io
 import system
-import ./bus { Bus, PageBytes, Pin }
+import ./bus { Bus, PageBytes }
 import ./contacts
 import ./description { Description }
+import ./failures { Exit }
 import ./folders
 import ./prober { Coverage }
-import ./reader
 import ./report
 import ./request
 import ./restoration { SavedGame }
 import ./sim/cartridge { Cartridge }
 import ./sim/mystery
-import ./stray { Hit, Strayed }
 import ./writer
 
 // Reads out a simulated game cartridge, without disturbing its saved game, or puts one back.
@@ -43,29 +41,13 @@ Command is cli.Cli
 Dump is cli.Cli { out as "-o --out FOLDER" }
 Restore is cli.Cli { out as "-o --out BACKUP" }
 
-table Exit         | code: u8 {
-  complete         | 0
-  unreadable       | 1
-  bad_input        | 2
-  not_saved        | 3
-  maybe_incomplete | 4
-  refused          | 5
-  not_restored     | 6
-  not_printed      | 101
-}
-
-data Failure { exit: Exit, message: Text } where exit != :complete
-
-// Whether the command has --small-chip, and if so, whether it was given.
-type SmallChipOption = given | not_given | unavailable
-
 fn make(folder: Path, seed: Int) {
   folders.save_cartridge(folder, mystery.random_cartridge(seed)) catch e {
-    fail Failure { exit: :not_saved, message: "the cartridge wasn't saved: {e}" }
+    fail failures.cartridge_not_saved(e)
   }
 }
 
-fn dump(folder: Path, out: Path, coverage: Coverage, small_chip: SmallChipOption) -> Exit {
+fn dump(folder: Path, out: Path, coverage: Coverage, allows_small_chip: Bool) -> Exit {
   claim never uses Cartridge.read except [dump_into]
   claim never uses Cartridge.write except [dump_into]
   claim never uses Cartridge.reset except [dump_into]
@@ -77,7 +59,17 @@ fn dump(folder: Path, out: Path, coverage: Coverage, small_chip: SmallChipOption
   claim before report.report(board) { description.describe returned board }
 
   var cartridge = load_cartridge(folder)
-  (_, board) = dump_into(out, edit cartridge, coverage, small_chip)
+  (_, board) = failures.explain_faults(() => {
+    dump_into(
+      out,
+      edit cartridge,
+      coverage,
+      allows_small_chip,
+    ) catch contacts.Fault(:looks_small(pins)) {
+      fail failures.needs_small_chip_option(pins)
+    }
+  })
+
   Console.print(report.report(board, coverage))
   Console.print(report.cost_text(cartridge.meter))
   if board.is_complete { :complete } else { :maybe_incomplete }
@@ -116,16 +108,10 @@ fn restore(folder: Path, source: Path, backup: Path, coverage: Coverage) {
   }
 
   var cartridge = load_cartridge(folder)
-  game = folders.load_saved_game(source) catch e {
-    fail Failure { exit: :bad_input, message: "{e}" }
-  }
-
+  game = folders.load_saved_game(source) catch e { fail failures.wrong_files("{e}") }
   loaded = copy cartridge.image.save
   (board, changed) = back_up_and_write(backup, edit cartridge, game, coverage) catch failure {
-    remember(folder, loaded, cartridge) catch later {
-      fail Failure { ..later, message: "{failure.message}; {later.message}" }
-    }
-
+    remember(folder, loaded, cartridge) catch later { fail failure.followed_by(later) }
     fail failure
   }
 
@@ -163,15 +149,13 @@ fn back_up_and_write(
   claim if succeeds { prober.dump never failed and folders.save_dump never failed }
   claim if succeeds { folders.save_dump returned _ }
 
-  (found, board) = dump_into(backup, edit cartridge, coverage, :unavailable)
+  (found, board) = failures.explain_faults(() => dump_into(backup, edit cartridge, coverage))
   plan = restoration.plan(found, game) catch refusal {
-    fail Failure { exit: :refused, message: refusal_text(refusal, coverage) }
+    fail failures.restore_refused(refusal, coverage)
   }
 
   changed = with Bus = edit cartridge { writer.restore(plan) } catch writer.PartlyWritten(_) {
-    message = "the save may be partly written, so clean the contacts and restore again "
-      + "(the old one is in the backup)"
-    fail Failure { exit: :not_restored, message }
+    fail failures.partly_written()
   }
 
   (board, changed)
@@ -185,9 +169,7 @@ fn remember(folder: Path, loaded: PageBytes?, cartridge: Cartridge) {
   }
 
   if cartridge.image.save is some(save) and save != loaded {
-    folders.replace_save(folder, save) catch e {
-      fail Failure { exit: :not_restored, message: "the cartridge didn't keep its new save: {e}" }
-    }
+    folders.replace_save(folder, save) catch e { fail failures.save_not_replaced(e) }
   }
 }
 
@@ -195,7 +177,7 @@ fn dump_into(
   out: Path,
   edit cartridge: Cartridge,
   coverage: Coverage,
-  small_chip: SmallChipOption,
+  allows_small_chip: Bool = false,
 ) -> (prober.Dump, Description) {
   // The cartridge isn't touched unless a save of the output could begin.
   claim never uses Cartridge.read except [prober.dump]
@@ -215,17 +197,13 @@ fn dump_into(
   }
 
   claim if succeeds { prober.dump never failed and folders.save_dump never failed }
-  claim if succeeds { small_chip == :given or contacts.check never failed }
+  claim if succeeds { allows_small_chip or contacts.check never failed }
   claim if succeeds { folders.save_dump(out, result.0.image) returned _ }
 
-  folders.rehearse_save(out) catch e { fail dump_not_saved(e) }
-
-  found = explain_faults(small_chip, () => {
-    with Bus = edit cartridge { prober.dump(coverage, small_chip == :given) }
-  })
-
+  folders.rehearse_save(out) catch e { fail failures.dump_not_saved(e) }
+  found = with Bus = edit cartridge { prober.dump(coverage, allows_small_chip) }
   board = description.describe(found)
-  folders.save_dump(out, found.image, board) catch e { fail dump_not_saved(e) }
+  folders.save_dump(out, found.image, board) catch e { fail failures.dump_not_saved(e) }
   (found, board)
 }
 
@@ -241,92 +219,23 @@ fn peek(folder: Path, address: Str, writes: [Text]) {
     any prober.peek(asked) returned found { start == asked.address and line == found }
   }
 
-  asked = request.parse(address, writes) catch e {
-    fail Failure { exit: :bad_input, message: malformed_text(e) }
-  }
-
+  asked = request.parse(address, writes) catch e { fail failures.wrong_argument(e) }
   var cartridge = load_cartridge(folder)
-  line = explain_faults(:unavailable, () => {
+  line = failures.explain_faults(() => {
     with Bus = edit cartridge { prober.peek(asked) } catch prober.Unsafe(reason) {
-      fail Failure { exit: :refused, message: unsafe_text(reason) }
+      fail failures.peek_refused(reason)
     }
   })
 
   io.write_stdout("{report.line_text(asked.address, line)}\n") catch e {
-    fail Failure { exit: :not_printed, message: "the line wasn't printed: {e}" }
+    fail failures.line_not_printed(e)
   }
 
   io.print_error(report.cost_text(cartridge.meter))
 }
 
 fn load_cartridge(folder: Path) -> Cartridge {
-  folders.load_cartridge(folder) catch e { fail Failure { exit: :bad_input, message: "{e}" } }
-}
-
-fn dump_not_saved(reason: error.Error) -> Failure {
-  Failure { exit: :not_saved, message: "the dump wasn't saved: {reason}" }
-}
-
-// Gives every command the same message for a cartridge that can't be read.
-fn explain_faults<T>(
-  small_chip: SmallChipOption,
-  work: fn() -> T fails contacts.Fault | reader.Unsteady | Strayed | prober.NoSchemeFits | Failure,
-) -> T {
-  work() catch e {
-    message = match e {
-      contacts.Fault(:no_answer) => "nothing answers, so reseat the cartridge"
-      contacts.Fault(:suspect(pins)) => cleaning_text(pins)
-      contacts.Fault(:looks_small(pins)) => cleaning_text(pins) + hint_text(small_chip)
-      reader.Unsteady(unsteady) =>
-        "reads at {report.address_text(unsteady.address)} disagree, so clean the contacts"
-      Strayed(strayed) => stray_text(strayed)
-      prober.NoSchemeFits(_) => "no known scheme fits, or a contact is dirty, so probing stopped"
-      Failure(failure) => fail failure
-    }
-
-    fail Failure { exit: :unreadable, message }
-  }
-}
-
-fn malformed_text(argument: request.Malformed) -> Text {
-  match argument {
-    :address(text) => "ADDRESS must be four hex digits that end in 0, not \"{text}\""
-    :write(text) => "a WRITE must be four hex digits, = and two more, not \"{text}\""
-    :too_many_writes => "a peek takes at most {request.max_writes} WRITEs"
-  }
-}
-
-// A quick dump can miss banks, so the ROMs may differ just because only one of the two was quick.
-table refusal_text(refusal: restoration.Refusal, coverage: Coverage) -> Str {
-  :another_rom  | :simplest_scheme => "the dump is of another ROM, or --quick missed part of this one (try without it)"
-  :another_rom  | :every_scheme    => "the dump is of another ROM, or was made with --quick (if so, restore it with --quick)"
-  :no_save      | _                => "no save was found"
-  :out_of_reach | _                => "can't tell how to reach the save"
-}
-
-table unsafe_text(reason: prober.Unsafe) -> Str {
-  :lands_on_save       => "these writes could land on the saved game, so they weren't made"
-  :lands_after_dropout => "one dropout could carry these writes onto the saved game, so they weren't made (if one opens the save, try it last)"
-}
-
-fn cleaning_text(pins: [Pin]) -> Text {
-  "clean these contacts and try again: {report.pins_text(pins)}"
-}
-
-table hint_text(small_chip: SmallChipOption) -> Str {
-  :not_given             => " (if cleaning doesn't help, the ROM may be a small chip: try --small-chip)"
-  :given or :unavailable => ""
-}
-
-fn stray_text(strayed: Strayed) -> Text {
-  places = strayed.hits.map(hit_text).join(", and ")
-  "a write strayed onto the save {places}, so clean the contacts"
-}
-
-fn hit_text(hit: Hit) -> Text {
-  original = report.byte_text(hit.original)
-  outcome = if hit.is_put_back { "was put back" } else { "couldn't be put back" }
-  "at {report.address_text(hit.address)}, whose byte {original} {outcome}"
+  folders.load_cartridge(folder) catch e { fail failures.wrong_files("{e}") }
 }
 
 fn coverage_for(is_quick: Bool) -> Coverage {
@@ -339,12 +248,8 @@ fn run(command: Command) -> Exit {
       make(folder.path(), options.seed)
       :complete
     }
-    :dump(folder, options) => dump(
-      folder.path(),
-      options.out.path(),
-      coverage_for(options.quick),
-      if options.small_chip { :given } else { :not_given },
-    )
+    :dump(folder, options) =>
+      dump(folder.path(), options.out.path(), coverage_for(options.quick), options.small_chip)
     :restore(folder, source, options) => {
       restore(folder.path(), source.path(), options.out.path(), coverage_for(options.quick))
       :complete

@@ -6,6 +6,7 @@ import server/scenarios { CommandResult, read_file, read_file_bytes, run_command
 import ./boards
 import ./description { Description }
 import ./image { Image }
+import ./reader
 import ./scheme { Register, Save, Scheme }
 import ./sim/cartridge { Condition, Dirt }
 import ./sim/mystery { random_image }
@@ -219,15 +220,6 @@ test "a folder that appears at any point in a dump is never replaced" with scena
       operation += 1
     }
   })
-}
-
-test "a write that strays onto the save is reported, with the byte that it hit" {
-  hit = Hit { address: 0x6001, original: 0x0c, is_put_back: true }
-  expect stray_text(Strayed { hits: [hit] })
-    == "a write strayed onto the save at 6001, whose byte 0C was put back, so clean the contacts"
-  expect stray_text(Strayed { hits: [hit, Hit { ..hit, address: 0x7fff, is_put_back: false }] })
-    == "a write strayed onto the save at 6001, whose byte 0C was put back, "
-      + "and at 7FFF, whose byte 0C couldn't be put back, so clean the contacts"
 }
 
 fn with_image(image: Image, dirt: [Dirt] = [], scene: fn()) {
