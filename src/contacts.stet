@@ -53,24 +53,12 @@ fn suspect_data_pins() -> List<Pin> {
 
 fn suspect_address_pins(purpose: Purpose) -> List<Pin> {
   var suspects = Set<Pin>(), survey = Survey {}
-  for bit in 0..16 {
-    witness = survey.find_witness(bit) else {
-      suspects.add(:address(bit))
-      continue
-    }
+  for bit in 0..15 { suspects.extend(survey.try_pin(bit, trials)) }
 
-    // The other pins get their further trials as the ROM is read, but A15 is high all through that.
-    // It comes last, so a cartridge that looks small, and is never written to, is spared them.
-    needs_more = bit == 15 and purpose == :writing and suspects.is_empty()
-    reads = if needs_more { trials + further_trials } else { trials }
-    misreads = witness.misreads(reads)
-    if misreads.is_empty() { continue }
-
-    survey.unsteady_at = witness.address
-    var culprits = survey.culprits(witness, misreads)
-    if misreads.size >= reads / frequent { culprits.retain(pin => pin == :address(bit)) }
-    suspects.extend(culprits)
-  }
+  // A15 is high in every read of the ROM, so it can only get its further trials here. It comes
+  // last, so a cartridge that looks small, and is never written to, is spared them.
+  will_write = purpose == :writing and suspects.is_empty()
+  suspects.extend(survey.try_pin(15, if will_write { trials + further_trials } else { trials }))
 
   if suspects.is_empty() and survey.unsteady_at is some(address) {
     fail reader.Unsteady { address }
@@ -87,6 +75,18 @@ data Survey { readings: Map<u16, Reading> = Map(), unsteady_at: u16? = none }
 
 // A read with one address pin low, which would give another value if that pin were open.
 data Witness { address: u16, pull: Pull, expected: u8 }
+
+// Gives an address pin this many trials, and returns the pins that they put under suspicion.
+fn Survey.try_pin(edit self, bit: AddressBit, reads: Size) -> List<Pin> {
+  witness = @find_witness(bit) else return [:address(bit)]
+  misreads = witness.misreads(reads)
+  if misreads.is_empty() { return [] }
+
+  @unsteady_at = witness.address
+  var culprits = @culprits(witness, misreads)
+  if misreads.size >= reads / frequent { culprits.retain(pin => pin == :address(bit)) }
+  culprits
+}
 
 // Returns none if the pin never makes a difference. The first pair that's tried has every other pin
 // high, and the pull is chosen so that no data pin gives the same value. A misread then has just
