@@ -26,7 +26,7 @@ pub data NoSchemeFits {}
 // Why a peek's writes weren't made, going by the schemes that still fit.
 pub type Unsafe = lands_on_save | lands_after_dropout
 
-type Depth = fingerprint | whole | only(List<Offset>)
+type Depth = fingerprint | whole
 
 // The waits that the ROM needs, and that the slowest chip timed so far does.
 data Timing { rom: Waits, slowest_chip: Waits }
@@ -176,8 +176,8 @@ fn hazard(asked: Probe, schemes: [Scheme]) -> Unsafe? {
 
 // Two dropouts can fool one look. In a dump, the thousands of reads around them give such a contact
 // away. A line has too few for that, so it's looked at again, until it has had over 120 reads.
-fn looks_needed(content: Content) -> Int {
-  if content is :silent { 32 } else { 4 }
+fn looks_needed(line: List<u8>?) -> Int {
+  if line is none { 32 } else { 4 }
 }
 
 fn read_line(request: Request, edit timing: Timing, evidence: Evidence) -> List<u8>? {
@@ -192,26 +192,21 @@ fn read_line(request: Request, edit timing: Timing, evidence: Evidence) -> List<
 
   claim if succeeds {
     match result {
-      none => reader.answers(bus.region_of(request.address)) returned false
-        and reader.answers never returned true
+      none => never_answered(bus.region_of(request.address))
       some(bytes) => bytes.size == 16
         and every i, byte in bytes { reader.both_pulls_gave(request.address + u16(i), byte) }
     }
   }
 
-  depth = Depth.only(request.offsets())
-  content = look(request.probe, request.region(), depth, edit timing, evidence)
-  for _ in 1..looks_needed(content) {
-    if look(request.probe, request.region(), depth, edit timing, evidence) != content {
+  (region, offsets) = (request.region(), request.offsets())
+  line = read_after(request.probe, region, offsets, edit timing, evidence)
+  for _ in 1..looks_needed(line) {
+    if read_after(request.probe, region, offsets, edit timing, evidence) != line {
       fail reader.Unsteady { address: request.address }
     }
   }
 
-  match content {
-    :silent => none
-    :sampled(samples) => samples.map(sample => sample.byte)
-    :whole(_) => panic("only a line was read")
-  }
+  line
 }
 
 spec fn was_seen(sighting: Sighting) -> Bool {
@@ -250,10 +245,14 @@ fn carry_out(step: Step, depth: Depth, edit timing: Timing, edit evidence: Evide
   }
 }
 
+spec fn never_answered(region: Region) -> Bool {
+  reader.answers(region) returned false and reader.answers never returned true
+}
+
 // Both pulls gave each of these bytes at its own address, or else the region never answered.
 spec fn is_confirmed(region: Region, content: Content) -> Bool {
   match content {
-    :silent => reader.answers(region) returned false and reader.answers never returned true
+    :silent => never_answered(region)
     :sampled(samples) => every sample in samples {
       reader.both_pulls_gave(region.address(sample.offset), sample.byte)
     }
@@ -263,8 +262,6 @@ spec fn is_confirmed(region: Region, content: Content) -> Bool {
   }
 }
 
-// Nothing confirms a write, and one that's garbled can bring up the wrong page. So the probe is
-// sent afresh for each pull, and the two passes have to agree.
 fn look(
   sent: Probe,
   region: Region,
@@ -273,6 +270,36 @@ fn look(
   evidence: Evidence,
 ) -> Content {
   claim before stray.send_watched(probe, known) { probe == sent and identical(known, evidence) }
+  claim never uses Bus except [read_after]
+  claim if succeeds { is_confirmed(region, result) }
+
+  offsets = match depth {
+    :whole => reader.every_offset
+    :fingerprint => evidence.fingerprint_offsets
+  }
+
+  bytes = read_after(sent, region, offsets, edit timing, evidence) else return :silent
+  prove every i, offset in reader.every_offset { offset == i }
+
+  match depth {
+    :whole => :whole(bytes)
+    :fingerprint =>
+      :sampled(List.filled_by(offsets.size, i => Sample { offset: offsets[i], byte: bytes[i] }))
+  }
+}
+
+// Returns the bytes that are at these offsets after a probe, or none if the region is silent.
+//
+// Nothing confirms a write, and one that's garbled can bring up the wrong page. So the probe is
+// sent afresh for each pull, and the two passes have to agree.
+fn read_after(
+  sent: Probe,
+  region: Region,
+  offsets: [Offset],
+  edit timing: Timing,
+  evidence: Evidence,
+) -> List<u8>? {
+  claim before stray.send_watched(probe, known) { probe == sent and identical(known, evidence) }
 
   claim before reader.answers { stray.send_watched returned _ }
   claim before reader.skim { stray.send_watched returned _ }
@@ -280,44 +307,32 @@ fn look(
     after reader.skim returned _ { stray.send_watched returned _ }
   }
 
-  claim if succeeds { is_confirmed(region, result) }
-  claim if succeeds and depth is :only(offsets) {
-    result is :silent
-      or (result is :sampled(samples)
-        and samples.size == offsets.size
-        and every i, sample in samples { sample.offset == offsets[i] })
+  claim if succeeds {
+    match result {
+      none => never_answered(region)
+      some(bytes) => bytes.size == offsets.size
+        and every i, offset in offsets { reader.both_pulls_gave(region.address(offset), bytes[i]) }
+    }
   }
 
   stray.send_watched(sent, evidence)
   if not reader.answers(region) {
     stray.send_watched(sent, evidence)
     if reader.answers(region) { fail reader.Unsteady { address: region.start } }
-    return :silent
+    return none
   }
 
   may_be_save = evidence.remaining.any(scheme => sent.page_at(scheme, region) == :save)
-  waits = if may_be_save { timing.save_waits(region, depth) } else { timing.rom }
-  offsets = match depth {
-    :whole => reader.every_offset
-    :fingerprint => evidence.fingerprint_offsets
-    :only(chosen) => chosen
-  }
-
+  waits = if may_be_save { timing.save_waits(region, offsets.size) } else { timing.rom }
   bytes = reader.skim(region, offsets, waits)
   stray.send_watched(sent, evidence)
   reader.confirm(region, offsets, waits, bytes)
-  prove every i, offset in reader.every_offset { offset == i }
-
-  match depth {
-    :whole => :whole(bytes)
-    :fingerprint | :only(_) =>
-      :sampled(List.filled_by(offsets.size, i => Sample { offset: offsets[i], byte: bytes[i] }))
-  }
+  bytes
 }
 
 // The save's chip may be slower than the ROM's, but timing it costs more than a few bytes do.
-fn Timing.save_waits(edit self, region: Region, depth: Depth) -> Waits {
-  if depth is not :whole { return bus.slowest }
+fn Timing.save_waits(edit self, region: Region, bytes_to_read: Size) -> Waits {
+  if bytes_to_read < bus.page_size { return bus.slowest }
 
   waits = reader.find_speed(region)
   @slowest_chip = max(@slowest_chip, waits)
