@@ -7,7 +7,7 @@ import ./reader { Reading }
 const trials = 256
 
 // Before a write, each contact needs this many more. One that's open on 0.5% of cycles then gets
-// through in under one run in a billion.
+// through in under one run in a billion. src/prober/preparation.stet says where each gets them.
 pub const further_trials = 4096
 
 // A pin that spoils one in this many of another's trials is sure to fail its own, so it can be left

@@ -15,7 +15,7 @@ const offset_pins = 13
 data Place { address: u16, byte: u8, shows: u16 }
 
 // Reads telling bytes again, until every offset pin that passed the check has had its trials.
-pub fn try_hidden_pins(evidence: Evidence, waits: Waits, unchecked: [Pin] = []) {
+pub fn try_hidden_pins(evidence: Evidence, waits: Waits, unchecked: [Pin]) {
   claim never uses Bus.write
 
   places = places_seen(evidence)

@@ -1,4 +1,6 @@
 // Runs a whole dump, or a peek. All that it knows of the cartridge comes through the Bus port.
+part prober/preparation
+
 import ./bus { Bus, Offset, Pin, Region, Waits }
 import ./contacts
 import ./content { Content, Sample }
@@ -30,6 +32,11 @@ type Depth = fingerprint | whole
 
 // The waits that the ROM needs, and that the slowest chip timed so far does.
 data Timing { rom: Waits, slowest_chip: Waits }
+
+fn Timing.of_rom() -> Timing {
+  waits = reader.find_speed(bus.fixed_region)
+  Timing { rom: waits, slowest_chip: waits }
+}
 
 // Whose pages are read in full. The simplest scheme's leave out the banks that look like mirrors.
 pub type Coverage = every_scheme | simplest_scheme
@@ -69,19 +76,7 @@ pub fn dump(coverage: Coverage = :every_scheme, allows_small_chip: Bool = false)
 
   claim if succeeds { are_all_kept(result.evidence) }
 
-  var unchecked_pins = List<Pin>()
-  contacts.check(:writing) catch contacts.Fault(:looks_small(pins)) {
-    if not allows_small_chip { fail contacts.Fault.looks_small(pins) }
-    unchecked_pins = pins
-  }
-
-  rom_waits = reader.find_speed(bus.fixed_region)
-  var timing = Timing { rom: rom_waits, slowest_chip: rom_waits }
-
-  // What's in view is read before any write, which also gives most contacts a far longer trial.
-  var evidence = Evidence()
-  carry_out(Step { probe: Probe {}, regions: Region.all }, :whole, edit timing, edit evidence)
-  padding.try_hidden_pins(evidence, timing.rom, unchecked_pins)
+  var Preparation { unchecked_pins, timing, evidence } = prepare(allows_small_chip)
 
   // Every further step takes writes, which could land anywhere over an unchecked contact.
   while unchecked_pins.is_empty() {
@@ -119,41 +114,44 @@ pub fn peek(request: Request) -> List<u8>? {
 
   claim if request.probe.writes.is_empty() { Bus.write never called }
 
+  // The writes are judged only after all of that, and by just what was seen.
+  claim before vet(_, _, known) {
+    padding.try_hidden_pins returned _ and every sighting in known.sightings { was_seen(sighting) }
+  }
+
   claim before read_line { contacts.check returned _ }
   claim if succeeds {
     contacts.check never failed and read_line(request) returned result
   }
 
-  contacts.check(if request.probe.writes.is_empty() { :reading } else { :writing })
-  rom_waits = reader.find_speed(bus.fixed_region)
-  var timing = Timing { rom: rom_waits, slowest_chip: rom_waits }
+  // A reset alone is safe under every scheme, so it takes no evidence and no further trials.
+  if request.probe.writes.is_empty() {
+    contacts.check(:reading)
+    var timing = Timing.of_rom()
+    return read_line(request, edit timing, Evidence())
+  }
 
-  // A reset alone is safe under every scheme, so it takes no evidence.
-  var evidence = Evidence()
-  if not request.probe.writes.is_empty() { vet(request.probe, edit timing, edit evidence) }
-
+  var Preparation { timing, evidence, .. } = prepare()
+  vet(request.probe, edit timing, edit evidence)
   read_line(request, edit timing, evidence)
 }
 
 // Takes a dump's steps, but only until the probe is known to be safe, or known not to be.
 fn vet(asked: Probe, edit timing: Timing, edit evidence: Evidence) {
-  proved require evidence.sightings.is_empty() and evidence.remaining.size > 0
-  claim before Bus.write { padding.try_hidden_pins returned _ }
-  claim if succeeds {
-    padding.try_hidden_pins returned _ and is_safe(asked, evidence)
-  }
-
+  proved require evidence.remaining.size > 0
+  claim if succeeds { is_safe(asked, evidence) }
   claim if fails Unsafe(_) { not is_safe(asked, evidence) }
 
-  // It's judged by just what was seen.
-  claim every sighting in evidence.sightings { was_seen(sighting) }
-
-  carry_out(Step { probe: Probe {}, regions: Region.all }, :whole, edit timing, edit evidence)
-  padding.try_hidden_pins(evidence, timing.rom)
+  // It adds just what was seen.
+  claim every sighting in evidence.sightings {
+    (old evidence).sightings.has(sighting) or was_seen(sighting)
+  }
 
   while hazard(asked, evidence.remaining) is some(reason) {
     invariant evidence.remaining.size > 0
-    invariant every sighting in evidence.sightings { was_seen(sighting) }
+    invariant every sighting in evidence.sightings {
+      (old evidence).sightings.has(sighting) or was_seen(sighting)
+    }
 
     if planner.separating_step(evidence) is some(trial) {
       carry_out(trial, :fingerprint, edit timing, edit evidence)
