@@ -130,14 +130,9 @@ fn candidate_for(dump: Dump, scheme: Scheme) -> Candidate {
 fn earlier_copy(evidence: Evidence, scheme: Scheme, bank: Bank) -> Bank? {
   // Both banks were read in full, and every byte was the same.
   claim if result is some(earlier) {
-    earlier < bank and any bytes: PageBytes {
-      was_read_whole(evidence.sightings, scheme, :bank(bank), bytes)
-        and was_read_whole(evidence.sightings, scheme, :bank(earlier), bytes)
-    }
-  }
-
-  claim if result is some(earlier) {
-    evidence.whole_page(scheme, :bank(earlier)) is some(bytes)
+    earlier < bank
+      and evidence.whole_page(scheme, :bank(earlier)) is some(bytes)
+      and was_read_whole(evidence.sightings, scheme, :bank(earlier), bytes)
       and was_read_whole(evidence.sightings, scheme, :bank(bank), bytes)
   }
 

@@ -173,15 +173,15 @@ pub fn Evidence.unread_pages(self, scheme: Scheme) -> List<Page> {
   unread
 }
 
-spec fn was_read(sightings: [Sighting], scheme: Scheme, page: Page) -> Bool {
+spec fn was_page_read(sightings: [Sighting], scheme: Scheme, page: Page) -> Bool {
   any sighting in sightings {
     sighting.page(scheme) == page and sighting.content is :whole(_)
   }
 }
 
 pub spec fn was_all_read(sightings: [Sighting], scheme: Scheme) -> Bool {
-  (every bank in 0..scheme.banks { was_read(sightings, scheme, :bank(bank)) })
-    and (scheme.save is none or was_read(sightings, scheme, :save))
+  (every bank in 0..scheme.banks { was_page_read(sightings, scheme, :bank(bank)) })
+    and (scheme.save is none or was_page_read(sightings, scheme, :save))
 }
 
 // The files follow the simplest scheme, which may not be the real one. They still leave nothing

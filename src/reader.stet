@@ -79,22 +79,22 @@ pub fn read_byte(address: u16, waits: Waits) -> u8 {
   byte
 }
 
-spec fn was_read(address: u16, pull: Pull, byte: u8) -> Bool {
+spec fn pull_gave(address: u16, pull: Pull, byte: u8) -> Bool {
   Bus.read(address, _, pull) returned byte
 }
 
 pub spec fn both_pulls_gave(address: u16, byte: u8) -> Bool {
-  was_read(address, :up, byte) and was_read(address, :down, byte)
+  pull_gave(address, :up, byte) and pull_gave(address, :down, byte)
 }
 
-spec fn were_read(region: Region, offsets: [Offset], pull: Pull, bytes: [u8]) -> Bool {
+spec fn pull_gave_each(region: Region, offsets: [Offset], pull: Pull, bytes: [u8]) -> Bool {
   bytes.size == offsets.size
-    and every i, offset in offsets { was_read(region.address(offset), pull, bytes[i]) }
+    and every i, offset in offsets { pull_gave(region.address(offset), pull, bytes[i]) }
 }
 
 // The first of two passes over a region. Its bytes can't be believed until they're confirmed.
 pub fn skim(region: Region, offsets: [Offset], waits: Waits) -> List<u8> {
-  claim were_read(region, offsets, :up, result)
+  claim pull_gave_each(region, offsets, :up, result)
 
   var bytes = List<u8>()
   for offset in offsets { bytes.push(Bus.read(region.address(offset), waits, :up)) }
@@ -104,7 +104,7 @@ pub fn skim(region: Region, offsets: [Offset], waits: Waits) -> List<u8> {
 // The second pass, which fails unless the other pull gives the same bytes.
 pub fn confirm(region: Region, offsets: [Offset], waits: Waits, skimmed: [u8]) {
   require skimmed.size == offsets.size
-  claim if succeeds { were_read(region, offsets, :down, skimmed) }
+  claim if succeeds { pull_gave_each(region, offsets, :down, skimmed) }
 
   // A region that has fallen silent or slow would pass for a page of zeros.
   _ = read_byte(region.start, waits)

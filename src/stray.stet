@@ -40,7 +40,7 @@ pub fn send_watched(sent: Probe, evidence: Evidence) {
   // after it has mostly read as another.
   claim before put_back(address, original) {
     was_first_seen(evidence, address, original)
-      and was_read(address, original)
+      and read_byte_gave(address, original)
       and any reader.read_byte(at) returned byte {
         at == address and byte != original and mostly_reads_as(address, byte) returned true
       }
@@ -74,7 +74,7 @@ pub fn send_watched(sent: Probe, evidence: Evidence) {
   if not hits.is_empty() { fail Strayed { hits } }
 }
 
-spec fn was_read(address: u16, byte: u8) -> Bool { reader.read_byte(address) returned byte }
+spec fn read_byte_gave(address: u16, byte: u8) -> Bool { reader.read_byte(address) returned byte }
 
 spec fn was_first_seen(evidence: Evidence, address: u16, byte: u8) -> Bool {
   any bytes: PageBytes {
@@ -108,7 +108,8 @@ fn landings(writes: [Write], save: Region) -> List<u16> {
 
 fn read_each(addresses: [u16]) -> List<u8> {
   claim if succeeds {
-    result.size == addresses.size and every i, address in addresses { was_read(address, result[i]) }
+    result.size == addresses.size
+      and every i, address in addresses { read_byte_gave(address, result[i]) }
   }
 
   var bytes = List<u8>()

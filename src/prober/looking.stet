@@ -32,16 +32,16 @@ spec fn are_all_kept(evidence: Evidence) -> Bool {
 }
 
 // With no scheme left, every probe would pass for harmless.
-spec fn is_safe(sent: Probe, evidence: Evidence) -> Bool {
+spec fn is_known_safe(sent: Probe, evidence: Evidence) -> Bool {
   evidence.remaining.size > 0 and probe.is_safe_under_all(sent, evidence.remaining)
 }
 
 fn carry_out(step: Step, depth: Depth, edit timing: Timing, edit evidence: Evidence) {
-  proved require is_safe(step.probe, evidence)
+  proved require is_known_safe(step.probe, evidence)
   claim before Probe.send(sent) { sent == step.probe }
   claim never uses Bus.write except [stray.send_watched]
   claim if step.probe.writes.is_empty() { Bus.write never called }
-  claim if succeeds { is_safe(step.probe, evidence) }
+  claim if succeeds { is_known_safe(step.probe, evidence) }
   claim every sighting in evidence.sightings {
     (old evidence).sightings.has(sighting) or was_seen(sighting)
   }

@@ -39,8 +39,8 @@ pub fn peek(request: Request) -> List<u8>? {
 // Takes a dump's steps, but only until the probe is known to be safe, or known not to be.
 fn vet(asked: Probe, edit timing: Timing, edit evidence: Evidence) {
   proved require evidence.remaining.size > 0
-  claim if succeeds { is_safe(asked, evidence) }
-  claim if fails Unsafe(_) { not is_safe(asked, evidence) }
+  claim if succeeds { is_known_safe(asked, evidence) }
+  claim if fails Unsafe(_) { not is_known_safe(asked, evidence) }
 
   // It adds just what was seen.
   claim every sighting in evidence.sightings {
@@ -79,7 +79,7 @@ fn looks_needed(line: List<u8>?) -> Int {
 }
 
 fn read_line(request: Request, edit timing: Timing, evidence: Evidence) -> List<u8>? {
-  proved require is_safe(request.probe, evidence)
+  proved require is_known_safe(request.probe, evidence)
 
   // Whenever the line is read, the board has had just a reset and the request's writes.
   claim never uses Bus.write except [stray.send_watched]
