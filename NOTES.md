@@ -3,7 +3,7 @@
 ## Rules that must always hold
 These are about a board in the catalog. The dropouts under "What isn't promised" in README.md are accepted risks, but a run that writes has to meet rule 5 first.
 
-1. My saved game is never disturbed, unless I ask for a restore (rules 8 to 11). A probe is sent only if it's harmless under every scheme that remains, and the writes that I give `peek` are a probe too. The one exception is a save that's always open: a write that one dropout could move onto it is still made, since a register at a lower address can't be found or loaded any other way. Each byte that's hit is put back at once, and I'm told.
+1. My saved game is never disturbed, unless I ask for a restore (rules 8 to 11). A probe is sent only if it's safe under every scheme that remains, and the writes that I give `peek` are a probe too. The one exception is a save that's always open: a write that one dropout could move onto it is still made, since a register at a lower address can't be found or loaded any other way. Each byte that's hit is put back at once, and I'm told.
 2. Two banks are called identical only if every one of their bytes was read and is the same.
 3. Every scheme that fits the evidence is reported, so my board's real scheme is never ruled out.
 4. A byte that came too late, or over a dirty data contact, never gets into my dump.

@@ -3,6 +3,7 @@ import error
 import io
 import ./bus { Pin }
 import ./contacts
+import ./probe { Unsafe }
 import ./prober { Coverage }
 import ./reader
 import ./report
@@ -111,11 +112,11 @@ pub fn Failure.followed_by(self, later: Failure) -> Failure {
   Failure { exit: later.exit, message: "{@message}; {later.message}" }
 }
 
-pub fn peek_refused(reason: prober.Unsafe) -> Failure {
+pub fn peek_refused(reason: Unsafe) -> Failure {
   Failure { exit: :refused, message: unsafe_text(reason) }
 }
 
-table unsafe_text(reason: prober.Unsafe) -> Str {
+table unsafe_text(reason: Unsafe) -> Str {
   :lands_on_save       => "these writes could land on the saved game, so they weren't made"
   :lands_after_dropout => "one dropout could carry these writes onto the saved game, so they weren't made (if one opens the save, try it last)"
 }

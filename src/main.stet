@@ -10,6 +10,7 @@ import ./contacts { Fault }
 import ./description { Description }
 import ./failures { Exit }
 import ./folders
+import ./probe { Unsafe }
 import ./prober { Coverage }
 import ./report
 import ./request

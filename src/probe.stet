@@ -1,5 +1,8 @@
 // A probe is a reset followed by some writes. The only other write is `stray.put_back`. A restore
 // sends its batches this way too, and only they are meant to land on the save.
+//
+// A probe is *harmless* if none of its writes lands on the save over clean contacts. It's *safe* if
+// it also tolerates dropouts, and only then may it be sent.
 import ./bus { Bus, Pin, Region, Write }
 import ./scheme { Latches, Page, Scheme }
 
@@ -71,7 +74,23 @@ pub fn Probe.page_at(self, scheme: Scheme, region: Region) -> Page? {
   scheme.page_at(latches, region)
 }
 
-pub fn Probe.is_harmless(self, schemes: [Scheme]) -> Bool {
+pub fn Probe.is_safe(self, schemes: [Scheme]) -> Bool {
+  claim result == is_safe_under_all(self, schemes)
+
+  @hazard(schemes) is none
+}
+
+// Why a probe isn't safe.
+pub type Unsafe = lands_on_save | lands_after_dropout
+
+pub fn Probe.hazard(self, schemes: [Scheme]) -> Unsafe? {
+  claim (result is none) == is_safe_under_all(self, schemes)
+
+  if not @is_harmless(schemes) { return :lands_on_save }
+  if @tolerates_dropouts(schemes) { none } else { :lands_after_dropout }
+}
+
+fn Probe.is_harmless(self, schemes: [Scheme]) -> Bool {
   claim result == is_harmless_under_all(self, schemes)
 
   schemes.all(scheme => @is_harmless_under(scheme))
@@ -91,7 +110,7 @@ fn Probe.is_harmless_under(self, scheme: Scheme) -> Bool {
   true
 }
 
-pub fn Probe.tolerates_dropouts(self, schemes: [Scheme]) -> Bool {
+fn Probe.tolerates_dropouts(self, schemes: [Scheme]) -> Bool {
   claim result == tolerates_dropouts_under_all(self, schemes)
 
   schemes.all(scheme => bus.pins.all(pin => @tolerates_dropout(scheme, pin)))

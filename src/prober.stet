@@ -8,7 +8,7 @@ import ./evidence { Evidence, Sighting, is_read_from }
 import ./image { Image }
 import ./padding
 import ./planner { Step }
-import ./probe { Probe }
+import ./probe { Probe, Unsafe }
 import ./reader
 import ./request { Request }
 import ./scheme { Scheme }

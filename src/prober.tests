@@ -547,7 +547,7 @@ test "a peek shows what its writes bring up, and refuses only what a whole dump 
     if peek_at(image, asked, condition).0 is none { continue }
 
     schemes = dump_of(image).0.evidence.remaining
-    expect not (asked.probe.is_harmless(schemes) and asked.probe.tolerates_dropouts(schemes))
+    expect not asked.probe.is_safe(schemes)
     return
   }
 }

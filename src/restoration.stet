@@ -78,8 +78,7 @@ fn find_opener(evidence: Evidence, region: Region) -> Probe? {
     seen.region == region
       and seen.content is :whole(_)
       and schemes.all(scheme => seen.page(scheme) == :save)
-      and seen.probe.is_harmless(schemes)
-      and seen.probe.tolerates_dropouts(schemes)
+      and seen.probe.is_safe(schemes)
   })
 
   sighting.probe

@@ -1,4 +1,4 @@
-// Builds a good harmless probe out of single register writes.
+// Builds a good safe probe out of single register writes.
 import ./bus { Region, Write }
 import ./probe { Probe }
 import ./scheme { Scheme, Source }
@@ -7,7 +7,7 @@ import ./scheme { Scheme, Source }
 pub data Setting { region: Region, sources: List<Source>, byte: u8 }
 
 // Starts from the setting that scores best alone, and adds each other one that raises the score.
-// Returns none if no harmless probe that it tried scores above 0.
+// Returns none if no safe probe that it tried scores above 0.
 pub fn best_probe(settings: [Setting], schemes: [Scheme], score: fn(Probe) -> Int) -> Probe? {
   claim if result is some(found) { probe.is_safe_under_all(found, schemes) }
 
@@ -18,9 +18,7 @@ pub fn best_probe(settings: [Setting], schemes: [Scheme], score: fn(Probe) -> In
   for (_, setting) in ranked {
     trial = with_setting(best, setting)
     trial_score = score(trial)
-    if trial_score > best_score
-        and trial.is_harmless(schemes)
-        and trial.tolerates_dropouts(schemes) {
+    if trial_score > best_score and trial.is_safe(schemes) {
       best = trial
       best_score = trial_score
     }

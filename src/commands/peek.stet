@@ -16,7 +16,7 @@ fn peek(folder: Path, address: Str, writes: [Text]) {
   asked = request.parse(address, writes) catch e { fail failures.wrong_argument(e) }
   var cartridge = load_cartridge(folder)
   line = failures.explain_faults(() => {
-    with Bus = edit cartridge { prober.peek(asked) } catch prober.Unsafe(reason) {
+    with Bus = edit cartridge { prober.peek(asked) } catch Unsafe(reason) {
       fail failures.peek_refused(reason)
     }
   })

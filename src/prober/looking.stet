@@ -31,7 +31,7 @@ spec fn are_all_kept(evidence: Evidence) -> Bool {
   }
 }
 
-// With no scheme left, every probe would pass for harmless.
+// With no scheme left, every probe would pass for safe.
 spec fn is_known_safe(sent: Probe, evidence: Evidence) -> Bool {
   evidence.remaining.size > 0 and probe.is_safe_under_all(sent, evidence.remaining)
 }

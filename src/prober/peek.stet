@@ -1,9 +1,6 @@
 // Reads one line of bytes after the writes that the user gave, if those are safe.
 part of prober
 
-// Why a peek's writes weren't made, going by the schemes that still fit.
-pub type Unsafe = lands_on_save | lands_after_dropout
-
 // Returns the bytes of the line, or none if the board is silent there.
 pub fn peek(request: Request) -> List<u8>? {
   // Each write is in a probe that's safe, and gets the same checks first as a dump's.
@@ -47,7 +44,7 @@ fn vet(asked: Probe, edit timing: Timing, edit evidence: Evidence) {
     (old evidence).sightings.has(sighting) or was_seen(sighting)
   }
 
-  while hazard(asked, evidence.remaining) is some(reason) {
+  while asked.hazard(evidence.remaining) is some(reason) {
     invariant evidence.remaining.size > 0
     invariant every sighting in evidence.sightings {
       (old evidence).sightings.has(sighting) or was_seen(sighting)
@@ -59,17 +56,10 @@ fn vet(asked: Probe, edit timing: Timing, edit evidence: Evidence) {
     }
 
     // Full reads can tell look-alike pages apart, which helps only if some scheme is safe.
-    if evidence.remaining.all(scheme => hazard(asked, [scheme]) is not none) { fail reason }
+    if evidence.remaining.all(scheme => not asked.is_safe([scheme])) { fail reason }
     step = planner.reading_step(evidence, evidence.remaining) else fail reason
     carry_out(step, :whole, edit timing, edit evidence)
   }
-}
-
-fn hazard(asked: Probe, schemes: [Scheme]) -> Unsafe? {
-  claim (result is none) == probe.is_safe_under_all(asked, schemes)
-
-  if not asked.is_harmless(schemes) { return :lands_on_save }
-  if asked.tolerates_dropouts(schemes) { none } else { :lands_after_dropout }
 }
 
 // Two dropouts can fool one look. In a dump, the thousands of reads around them give such a contact
