@@ -1,4 +1,6 @@
 // The folders that hold a simulated cartridge or a dump: rom.bin, any save.bin, and a JSON file.
+part folders/links
+
 import error
 import file_details
 import file_trees
@@ -67,60 +69,8 @@ fn refuse_link_out(folder: Path, file: Path) {
   }
 }
 
-// The system gives up on a path after this many.
-const max_links = 40
-
-// Follows the links by hand, and looks at nothing outside the folder.
-fn leads_outside(folder: Path, name: Str) -> Bool {
-  var passed = List<Text>(), ahead: List<Text> = [name], links = 0, has_left = false
-  while not ahead.is_empty() {
-    next = ahead.remove(0)
-    if next == "/" or (next == ".." and passed.is_empty()) {
-      ahead = way_back(folder, ahead) else return true
-      passed.clear()
-      has_left = true
-    } else if next == ".." {
-      _ = passed.pop()
-    } else {
-      passed.push(next)
-      path = folder.inside(passed.join("/")) else panic("they're all plain names")
-
-      // A dead end after it has left suggests that it went to another folder of the same name.
-      entry = file_details.metadata(path, follow: false) else return has_left
-      if entry.kind != :link { continue }
-
-      _ = passed.pop()
-      links += 1
-      if links > max_links { return has_left }
-      target = system.decode_file_name(file_details.link_target(path))
-      if target.strip_prefix("{io.real_path(folder)}/") is some(below) {
-        passed.clear()
-        ahead = names_in(below) + ahead
-      } else {
-        ahead = names_in(target) + ahead
-        if target.starts_with("/") { ahead.insert(0, "/") }
-      }
-    }
-  }
-
-  false
-}
-
-// Other links can give the folder other paths, which can't be looked at. So a path that has left is
-// taken to come back where it has the folder's name, and the limits have the last word.
-fn way_back(folder: Path, ahead: [Text]) -> List<Text>? {
-  if ahead.is_empty() { return none }
-  own_names = [folder.display(), io.real_path(folder)].filter_map(path => names_in(path).last())
-  at = try ahead[..ahead.size - 1].find_last_where(name => own_names.has(name))
-  copy ahead[at + 1..]
-}
-
 fn name_of(file: Path) -> Text {
   names_in(file.display()).last() else panic("a file has a name")
-}
-
-fn names_in(path: Str) -> List<Text> {
-  path.split('/').filter(name => name is not "" | ".").map(name => Text(name))
 }
 
 pub fn replace_save(cartridge_folder: Path, save: PageBytes) {
