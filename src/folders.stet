@@ -11,66 +11,74 @@ import ./bus { PageBytes, page_size }
 import ./description { Description }
 import ./image { Image }
 import ./restoration { SavedGame }
-import ./scheme { BankCount, Scheme, max_banks }
+import ./scheme { Scheme }
 import ./sim/cartridge { Cartridge, Condition }
 
 data CartridgeFile is Json { scheme: Scheme, condition: Condition = Condition {} }
 
+// The files that are ever read.
+table File       | file_name: Str {
+  cartridge_json | "cartridge.json"
+  rom            | "rom.bin"
+  save           | "save.bin"
+}
+
+// Each is spelled out, since a name that's data wouldn't let a link leave the folder and come back.
+fn File.path_in(self, folder: Path) -> Path {
+  match self {
+    :cartridge_json => "{folder}/cartridge.json"
+    :rom => "{folder}/rom.bin"
+    :save => "{folder}/save.bin"
+  }
+}
+
 pub fn load_cartridge(folder: Path) -> Cartridge {
-  json_file: Path = "{folder}/cartridge.json"
-  refuse_link_out(folder, json_file)
-  file = json.decode_strict<CartridgeFile>(io.read(json_file)) catch json.Error(e) {
+  file = json.decode_strict<CartridgeFile>(read_in(folder, :cartridge_json)) catch json.Error(e) {
     fail error.other("cartridge.json: {e}")
   }
 
-  rom = read_exactly(folder, "{folder}/rom.bin", file.scheme.banks * page_size)
-  save_file: Path = "{folder}/save.bin"
+  rom = read_chip(folder, :rom, file.scheme.banks * page_size)
   image = Image {
     scheme: file.scheme,
     banks: List.filled_by(file.scheme.banks, bank => copy rom[bank * page_size..][..page_size]),
-    save: if file.scheme.save is none { none } else { read_exactly(folder, save_file, page_size) },
+    save: if file.scheme.save is none { none } else { read_chip(folder, :save, page_size) },
   }
 
   Cartridge(image, file.condition)
 }
 
-fn read_exactly(folder: Path, file: Path, size: Size) -> List<u8> {
-  wrong_size = error.other("{name_of(file)} must be {size} bytes for this scheme")
-  bytes = read_at_most(folder, file, size) else fail wrong_size
-  if bytes.size != size { fail wrong_size }
-  bytes
+fn read_chip(folder: Path, file: File, size: Size) -> List<u8> {
+  read_sized(folder, file, [size])
+    else fail error.other("{file.file_name} must be {size} bytes for this scheme")
 }
 
-// Returns none if the file is larger.
-fn read_at_most(folder: Path, file: Path, size: Size) -> List<u8>? {
-  refuse_link_out(folder, file)
-  io.read(file, max_bytes: size) catch io.Error { reason: :too_large, .. } { none }
-}
+const rom_sizes: List<Int> = Set.of(scheme.catalog.map(board => board.banks * page_size)).keys()
 
 // The cartridge has files of the same names, so a message gives the whole path.
 pub fn load_saved_game(folder: Path) -> SavedGame {
-  save_file: Path = "{folder}/save.bin"
-  wrong_save = error.other("{save_file} must be 8 KiB")
-  save = read_at_most(folder, save_file, page_size) else fail wrong_save
-  if save.size != page_size { fail wrong_save }
-
-  rom_file: Path = "{folder}/rom.bin"
-  wrong_rom = error.other("{rom_file} must be 1, 2, 4, 8, 16 or 32 banks of 8 KiB")
-  rom = read_at_most(folder, rom_file, max_banks * page_size) else fail wrong_rom
-  if rom.size % page_size != 0 or BankCount.of(rom.size / page_size) is none { fail wrong_rom }
+  save = read_sized(folder, :save, [page_size])
+    else fail error.other("{File.save.path_in(folder)} must be 8 KiB")
+  rom = read_sized(folder, :rom, rom_sizes)
+    else fail error.other("{File.rom.path_in(folder)} must be 1, 2, 4, 8, 16 or 32 banks of 8 KiB")
   SavedGame { rom, save }
+}
+
+// Returns none unless the file has one of these sizes.
+fn read_sized(folder: Path, file: File, sizes: [Int]) -> List<u8>? {
+  largest = sizes.max() else panic("some size is allowed")
+  bytes = read_in(folder, file, largest) catch io.Error { reason: :too_large, .. } { return none }
+  if sizes.has(bytes.size) { bytes } else { none }
 }
 
 // The limits don't let a link be followed out of its folder. But any call that tries also prints
 // advice for a programmer, so such a link has to be found first.
-fn refuse_link_out(folder: Path, file: Path) {
-  if leads_outside(folder, name_of(file)) {
-    fail error.other("{file} is a link to outside its folder, so copy the file in")
+fn read_in(folder: Path, file: File, max_bytes: Int = system.no_limit) -> List<u8> {
+  path = file.path_in(folder)
+  if leads_outside(folder, file.file_name) {
+    fail error.other("{path} is a link to outside its folder, so copy the file in")
   }
-}
 
-fn name_of(file: Path) -> Text {
-  names_in(file.display()).last() else panic("a file has a name")
+  io.read(path, max_bytes)
 }
 
 pub fn replace_save(cartridge_folder: Path, save: PageBytes) {

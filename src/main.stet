@@ -74,6 +74,9 @@ fn run(command: Command) -> Exit {
 }
 
 fn main() -> u8 {
+  // No file is read without the check for a link to outside its folder.
+  claim never uses io.read except [folders.read_in]
+
   // A dump exits with 0 only if it was saved, and all was read under every scheme that fits.
   claim if result == 0 {
     restore called or every prober.dump returned found { found.evidence.is_complete() }
