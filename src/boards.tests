@@ -4,6 +4,9 @@ import ./scheme { Register, Save, Scheme }
 import ./sim/mystery { random_image }
 
 pub const by_data = Register { at: :x2000, source: :data_pins, past_end: :silent }
+pub const mirrored = Register { ..by_data, past_end: :mirrored }
+
+pub const open_save = Save { at: :x6000, gate: :always_open }
 
 pub const keyed = Scheme {
   banks: 4,
@@ -13,6 +16,7 @@ pub const keyed = Scheme {
 }
 
 pub const plain = Scheme { banks: 2, fixed_bank: :last, register: none, save: none }
+pub const ungated = Scheme { ..plain, save: open_save }
 pub const lone = Scheme { banks: 1, fixed_bank: :first, register: none, save: none }
 
 // The sizes of chip that leave A12, A11 and A12, or A10 to A12 with nothing to choose.
@@ -61,8 +65,7 @@ pub fn padded_image(
 // A little code at the start of each bank and a few vectors at its end, and a save that has just
 // three small counters. Few of its reads show that a low address pin has dropped out.
 pub fn sparse_image() -> Image {
-  save = Save { at: :x6000, gate: :always_open }
-  var image = random_image(Scheme { ..keyed, banks: 2, save })
+  var image = random_image(Scheme { ..keyed, banks: 2, save: open_save })
   for edit bank in image.banks { bank[20..0x1ffa].fill(0xff) }
   if edit image.save is some(bytes) {
     bytes.fill(0)

@@ -20,10 +20,7 @@ test "a copy is called identical, and a bank that's one bit off isn't" {
 }
 
 test "mirrors are called identical only if they were read" {
-  image = random_image(Scheme {
-    ..boards.keyed,
-    register: Register { ..boards.by_data, past_end: :mirrored },
-  })
+  image = random_image(Scheme { ..boards.keyed, register: boards.mirrored })
 
   full = description_of(image)
   expect full.is_complete and full.rom.bytes == 4 * 8192
@@ -35,8 +32,8 @@ test "mirrors are called identical only if they were read" {
 }
 
 test "a quick dump calls banks identical only if they are, whichever scheme is the real one" {
-  register = Register { ..boards.by_data, past_end: :mirrored }
-  var image = random_image(Scheme { banks: 4, fixed_bank: :first, register, save: none })
+  var image =
+    random_image(Scheme { banks: 4, fixed_bank: :first, register: boards.mirrored, save: none })
   for bank in 1..4 { image.banks[bank] = image.banks[0] }
   image.banks[1][100] ^= 1
   expect description_of(image, :simplest_scheme).identical_banks() == []

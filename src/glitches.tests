@@ -1,13 +1,25 @@
-// A cartridge with a contact that drops out just once, on cycles that the test chooses.
+// Contacts that drop out, either now and then or on cycles that the test chooses.
 import ./bus { Bus, Pin, Pull, Waits }
 import ./image { Image }
-import ./sim/cartridge { Cartridge }
+import ./sim/cartridge { Cartridge, Dirt }
+
+const grades = 300
+
+type Grade = Int where 1 <= it <= grades
+
+// Dirt for a test to generate. Each test says how dirty the worst grade is.
+pub data Smudge { pin: Pin, grade: Grade }
+
+pub fn Smudge.up_to(self, percent: F64) -> Dirt {
+  Dirt { pin: @pin, percent: percent * F64(@grade) / F64(grades) }
+}
 
 // Reads and writes are each numbered from 0, and a run counts both together.
 pub type Cycle = read(Int) | write(Int) | run(from: Int, length: Int)
 
 pub data Dropout { pin: Pin, on: Cycle }
 
+// A cartridge with a contact that drops out just once.
 pub data Glitchy { inner: Cartridge, dropout: Dropout }
 
 pub fn Glitchy.new(image: Image, dropout: Dropout) -> Glitchy {

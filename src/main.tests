@@ -259,7 +259,7 @@ test "--small-chip reads a 4 KiB chip without a write" with scenarios {
 }
 
 test "--small-chip reads a 2 KiB chip, and a save that's always open" with scenarios {
-  board = Scheme { ..boards.lone, save: Save { at: :x6000, gate: :always_open } }
+  board = Scheme { ..boards.lone, save: boards.open_save }
   with_image(boards.repeating(random_image(board), 0x800), scene: () => {
     outcome = run_command("dump cart -o out --small-chip")
     expect outcome.exit_code == 4 and outcome.stdout.contains("including 0 writes")
@@ -370,8 +370,6 @@ fn played(board: Scheme, changed: Size = bus.page_size) -> Image {
   image
 }
 
-const open_save = Scheme { ..boards.plain, save: Save { at: :x6000, gate: :always_open } }
-
 fn files_in(folder: Path) -> List<(Text, List<u8>)> {
   io.list_names(folder).map(name => (name, io.read("{folder}/{name}")))
 }
@@ -398,7 +396,7 @@ test "a restore backs up the cartridge and puts the save back, and a second has 
   (board, changed, amount) = each(
     (boards.keyed, 8192, "8,192 bytes"),
     (over_register, 300, "300 bytes"),
-    (open_save, 1, "1 byte"),
+    (boards.ungated, 1, "1 byte"),
   )
 
   with_lost_save(played(board, changed), () => {
@@ -455,7 +453,7 @@ test "a restore that's refused keeps its backup, and leaves the save alone" with
 }
 
 fn with_dirty_cartridge(scene: fn()) {
-  image = random_image(open_save)
+  image = random_image(boards.ungated)
   with_image(image, [Dirt { pin: :data(3), percent: 50.0 }], () => {
     write_file("old/rom.bin", image.rom())
     write_file("old/save.bin", image.bytes(:save))
@@ -502,7 +500,7 @@ test "a restore refuses an unusable backup before any bus cycle, and then fails 
 }
 
 test "a restore has no --small-chip, and doesn't hint at it" with scenarios {
-  with_lost_save(boards.repeating(played(open_save), 0x1000), () => {
+  with_lost_save(boards.repeating(played(boards.ungated), 0x1000), () => {
     expect run_command("restore cart old -o backup")
       == refusal(1, "clean these contacts and try again: A12")
     expect run_command("restore cart old -o backup --small-chip").exit_code == 2
@@ -510,8 +508,7 @@ test "a restore has no --small-chip, and doesn't hint at it" with scenarios {
 }
 
 test "a quick restore makes a quick backup, and succeeds" with scenarios {
-  register = Register { ..boards.by_data, past_end: :mirrored }
-  with_lost_save(played(Scheme { ..boards.keyed, banks: 2, register }), () => {
+  with_lost_save(played(Scheme { ..boards.keyed, banks: 2, register: boards.mirrored }), () => {
     before = run_command("dump cart -o before --quick")
     outcome = run_command("restore cart old -o backup --quick")
     expect before.exit_code == 4 and outcome.exit_code == 0
@@ -523,8 +520,8 @@ test "a quick restore makes a quick backup, and succeeds" with scenarios {
 
 test "a cartridge keeps a save that was partly written, and the backup has the old one"
     with scenarios {
-  image = random_image(open_save)
-  game = SavedGame { rom: image.rom(), save: random_image(open_save, 1).bytes(:save) }
+  image = random_image(boards.ungated)
+  game = SavedGame { rom: image.rom(), save: random_image(boards.ungated, 1).bytes(:save) }
 
   // This noise lets the backup through, and then sends a write to another byte.
   dirt = Dirt { pin: :address(3), percent: 0.005 }
@@ -557,7 +554,7 @@ test "a cartridge keeps a save that was partly written, and the backup has the o
 }
 
 test "a save.bin that can't be replaced fails the restore, unless it needn't be" with scenarios {
-  with_lost_save(played(open_save), () => {
+  with_lost_save(played(boards.ungated), () => {
     cartridge = files_in("cart")
     file_details.chmod("cart", 0o500)
     expect run_command("restore cart old -o backup")
@@ -570,7 +567,7 @@ test "a save.bin that can't be replaced fails the restore, unless it needn't be"
 test "wherever a restore is stopped, the old save is in the cartridge or in the backup"
     with scenarios {
   set_time_limit(120s)
-  with_lost_save(played(open_save), () => {
+  with_lost_save(played(boards.ungated), () => {
     (lost, wanted) = (io.read("cart/save.bin"), io.read("old/save.bin"))
     var operation = 1
     loop {
@@ -591,7 +588,7 @@ test "wherever a restore is stopped, the old save is in the cartridge or in the 
 }
 
 test "two restores at once leave one of their saves whole, and lose no other" with scenarios {
-  with_lost_save(played(open_save), () => {
+  with_lost_save(played(boards.ungated), () => {
     write_file("other/rom.bin", io.read("old/rom.bin"))
     write_file("other/save.bin", List.filled(bus.page_size, u8(1)))
     lost = read_file_bytes("cart/save.bin")
@@ -766,8 +763,8 @@ test "a slightly dirty A15 doesn't let a restore or a peek overwrite a gated sav
 }
 
 test "a slightly dirty A15 doesn't cost a dump a bank" with scenarios {
-  register = Register { ..boards.by_data, past_end: :mirrored }
-  image = counting_image(Scheme { banks: 32, fixed_bank: :last, register, save: none })
+  image =
+    counting_image(Scheme { banks: 32, fixed_bank: :last, register: boards.mirrored, save: none })
   expect_a15_named(image, dirty_a15(1.0, 14504), "dump cart -o out")
 }
 
@@ -828,8 +825,8 @@ test "a quick restore that misses part of the ROM doesn't just blame the dump" w
 }
 
 test "a plain restore of a quick dump doesn't just call it another ROM" with scenarios {
-  register = Register { ..boards.by_data, past_end: :mirrored }
-  var image = random_image(Scheme { ..boards.keyed, banks: 2, fixed_bank: :first, register })
+  var image =
+    random_image(Scheme { ..boards.keyed, banks: 2, fixed_bank: :first, register: boards.mirrored })
   for bank, edit bytes in image.banks { bytes.copy_from("bank {bank + 1}".pad_end(bus.page_size)) }
   with_lost_save(image, () => {
     write_file("old/rom.bin", image.banks[0])
@@ -938,8 +935,9 @@ test "a quick dump's report says how to read the rest" with scenarios {
 }
 
 test "a report says so if a register could be hidden under the save" with scenarios {
+  image = random_image(boards.ungated)
   scenarios.run(main, autostart: false, () => {
-    folders.save_cartridge("cart", Cartridge(random_image(open_save), Condition { save_waits: 2 }))
+    folders.save_cartridge("cart", Cartridge(image, Condition { save_waits: 2 }))
     stdout = """
       Contacts  all passed
       Speed     2 waits per read
@@ -964,7 +962,7 @@ test "a report says so if a register could be hidden under the save" with scenar
 }
 
 test "a write that strays onto the save stops a dump, and nothing is saved" with scenarios {
-  var image = random_image(Scheme { ..open_save, register: boards.by_data })
+  var image = random_image(Scheme { ..boards.ungated, register: boards.by_data })
   if edit image.save is some(save) { save[7] = 0x6b }
 
   // This noise lets A14 through its trials, and then opens it during a write for 2007.

@@ -19,9 +19,8 @@ test "one scheme's register is another's save" {
     save: none,
   }
 
-  saving = Scheme { ..boards.plain, save: Save { at: :x6000, gate: :always_open } }
   expect probe_of([(0x6000, 1)]).is_harmless([switched])
-  expect not probe_of([(0x6000, 1)]).is_harmless([switched, saving])
+  expect not probe_of([(0x6000, 1)]).is_harmless([switched, boards.ungated])
 }
 
 // The bytes that open and close gates, so that generated writes often do.

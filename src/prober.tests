@@ -1,11 +1,11 @@
 import ./boards { Fill, padded_image }
-import ./glitches { Dropout, Glitchy }
+import ./glitches { Dropout, Glitchy, Smudge }
 import ./scheme { PastEnd, Register, Save, Scheme, Source }
 import ./sim/cartridge { Cartridge, Condition, Dirt, Meter }
 import ./sim/mystery { random_image }
 
 // Dumps a cartridge, and checks what has to be true of every dump.
-fn dump_of(
+fn checked_dump(
   image: Image,
   condition: Condition = Condition {},
   coverage: Coverage = :every_scheme,
@@ -29,8 +29,6 @@ fn is_out_of_reach(scheme: Scheme) -> Bool {
     and scheme.register?.at.first == save.at.start
 }
 
-const mirrored = Register { ..boards.by_data, past_end: :mirrored }
-
 test "any board is identified and read, and keeps its save" (
   scheme: Scheme,
   rom_waits: Waits,
@@ -39,7 +37,7 @@ test "any board is identified and read, and keeps its save" (
 ) {
   set_time_limit(120s)
   image = random_image(scheme, seed)
-  (found, _) = dump_of(image, Condition { rom_waits, save_waits, noise_seed: seed })
+  (found, _) = checked_dump(image, Condition { rom_waits, save_waits, noise_seed: seed })
   expect found.waits == if scheme.save is none { rom_waits } else { max(rom_waits, save_waits) }
   if not is_out_of_reach(scheme) { expect found.image == image }
 }
@@ -47,17 +45,18 @@ test "any board is identified and read, and keeps its save" (
 test "a register that shares the save's addresses is left alone" {
   scheme = Scheme { ..boards.keyed, save: Save { at: :x2000, gate: :always_open } }
   image = random_image(scheme)
-  (found, _) = dump_of(image)
+  (found, _) = checked_dump(image)
   expect found.image.banks == [image.banks[0], image.banks[3]] and found.image.save == image.save
   expect found.evidence.unread_pages(scheme) == [:bank(1), :bank(2)]
   expect not found.evidence.is_complete()
 }
 
 test "a second half that differs by one bit isn't taken for a mirror" {
-  var image = random_image(Scheme { banks: 32, fixed_bank: :first, register: mirrored, save: none })
+  var image =
+    random_image(Scheme { banks: 32, fixed_bank: :first, register: boards.mirrored, save: none })
   for bank in 16..32 { image.banks[bank] = image.banks[bank - 16] }
   image.banks[29][4321] ^= 1
-  expect dump_of(image).0.image == image
+  expect checked_dump(image).0.image == image
 }
 
 test "nothing is written over a dirty contact" {
@@ -90,7 +89,7 @@ test "a board that fits no scheme isn't probed" {
 const extra_cycles = 9000 + 4096
 
 fn expect_few_extra_cycles(scheme: Scheme) {
-  (_, meter) = dump_of(random_image(scheme))
+  (_, meter) = checked_dump(random_image(scheme))
 
   // Every mirror is read, and a fixed first bank is read in both of its places. A lone bank looks
   // just like 32 copies behind a register, with one more as a save over the window. A first bank
@@ -116,7 +115,7 @@ test "a lone bank, which leaves the most schemes, is within that budget too" {
 
 test "a ROM with a little code in each bank takes just one more round of trials" {
   image = boards.sparse_image()
-  reads = dump_of(image).1.reads - dump_of(random_image(image.scheme)).1.reads
+  reads = checked_dump(image).1.reads - checked_dump(random_image(image.scheme)).1.reads
   expect reads < 4096 + 1000
 }
 
@@ -128,8 +127,8 @@ test "a register that's out of reach costs no more cycles than a lone bank" {
 }
 
 test "a quick dump skips the mirrors, and doesn't call itself complete" {
-  image = random_image(Scheme { ..boards.keyed, register: mirrored })
-  (found, meter) = dump_of(image, coverage: :simplest_scheme)
+  image = random_image(Scheme { ..boards.keyed, register: boards.mirrored })
+  (found, meter) = checked_dump(image, coverage: :simplest_scheme)
   expect found.image == image and not found.evidence.is_complete()
   expect found.evidence.remaining.map(scheme => scheme.banks) == [4, 8, 16, 32]
   expect meter.reads < 2 * 8192 * 5 + extra_cycles
@@ -173,7 +172,7 @@ test "look-alike pages lose nothing, and leave the save alone" (
 ) {
   set_time_limit(120s)
   image = look_alike_image(scheme, marks)
-  (found, _) = dump_of(image, coverage: coverage)
+  (found, _) = checked_dump(image, coverage: coverage)
   if found.evidence.is_complete() { expect_same_behavior(found.image, image) }
 }
 
@@ -181,7 +180,7 @@ test "the files of a cartridge whose pages are all the same behave as it does" {
   register = Register { ..boards.by_data, source: each(Source.all), past_end: each(PastEnd.all) }
   save = Save { at: each(Region.x6000, :x8000), gate: :register_bit }
   image = look_alike_image(Scheme { ..boards.keyed, banks: 2, register, save }, [])
-  expect_same_behavior(dump_of(image).0.image, image)
+  expect_same_behavior(checked_dump(image).0.image, image)
 }
 
 test "short banks, unused banks and a blank save are all read" (
@@ -194,13 +193,13 @@ test "short banks, unused banks and a blank save are all read" (
 ) {
   set_time_limit(120s)
   image = padded_image(scheme, fills, save_fill, seed)
-  (found, _) = dump_of(image, Condition { rom_waits, save_waits, noise_seed: seed })
+  (found, _) = checked_dump(image, Condition { rom_waits, save_waits, noise_seed: seed })
   if not is_out_of_reach(scheme) { expect found.image == image }
 }
 
 test "a blank save is found behind any gate, even over a window of unused banks" {
   save = each(
-    Save { at: :x6000, gate: :always_open },
+    boards.open_save,
     Save { at: :x6000, gate: :key },
     Save { at: :x6000, gate: :register_bit },
     Save { at: :x8000, gate: :register_bit },
@@ -208,21 +207,21 @@ test "a blank save is found behind any gate, even over a window of unused banks"
 
   var image = padded_image(Scheme { ..boards.keyed, save }, [])
   image.save = List.filled(bus.page_size, each(u8(0), 0xff))
-  (found, _) = dump_of(image)
+  (found, _) = checked_dump(image)
   expect found.image == image and found.evidence.is_complete()
 }
 
 test "a save over the window is found even if it looks like every bank" {
   image =
     look_alike_image(Scheme { ..boards.keyed, save: Save { at: :x8000, gate: :register_bit } }, [])
-  expect dump_of(image).0.image.save == image.save
+  expect checked_dump(image).0.image.save == image.save
 }
 
 test "an unused upper half is part of the ROM, and a quick dump doesn't claim to have read it" {
-  scheme = Scheme { banks: 8, fixed_bank: :first, register: mirrored, save: none }
+  scheme = Scheme { banks: 8, fixed_bank: :first, register: boards.mirrored, save: none }
   image = padded_image(scheme, [:stub, :stub, :stub])
-  expect dump_of(image).0.image == image
-  expect not dump_of(image, coverage: :simplest_scheme).0.evidence.is_complete()
+  expect checked_dump(image).0.image == image
+  expect not checked_dump(image, coverage: :simplest_scheme).0.evidence.is_complete()
 }
 
 test "banks that differ only in their number are told apart" {
@@ -232,7 +231,7 @@ test "banks that differ only in their number are told apart" {
     image.banks[bank][100] = u8(bank)
   }
 
-  expect dump_of(image).0.evidence.remaining == [image.scheme]
+  expect checked_dump(image).0.evidence.remaining == [image.scheme]
 }
 
 // A dump over a dirty contact may stop, but the save survives. If it ends, it's right.
@@ -246,23 +245,20 @@ fn expect_no_harm(image: Image, afterward: Cartridge, outcome: Dump?) {
 
 // Dumps the cartridge once for each of its writes, with the pin open during just that one.
 fn try_on_each_write(image: Image, pin: bus.Pin) {
-  for write in 0..dump_of(image).1.writes {
+  for write in 0..checked_dump(image).1.writes {
     var glitchy = Glitchy(image, Dropout { pin, on: :write(write) })
     outcome: Dump? = with Bus = edit glitchy { dump() } catch _ { none }
     expect_no_harm(image, glitchy.inner, outcome)
   }
 }
 
-type Rarity = Int where 1 <= it <= 300  // In thousandths of a percent.
-
 test "a contact that seldom drops out ends the dump, or leaves it right" (
   scheme: Scheme,
-  pin: bus.Pin,
-  rarity: Rarity,
+  smudge: Smudge,
   seed: Int,
 ) {
   set_time_limit(120s)
-  dirt = Dirt { pin, percent: F64(rarity) / 1000.0 }
+  dirt = smudge.up_to(percent: 0.3)
   image = random_image(scheme, seed)
   var cartridge = Cartridge(image, Condition { dirt: [dirt], noise_seed: seed })
   outcome: Dump? = with Bus = edit cartridge { dump() } catch _ { none }
@@ -381,7 +377,7 @@ test "a dirty A14 that passes the check is noticed before the first write" {
   scheme = Scheme {
     banks: 4,
     fixed_bank: :last,
-    register: Register { ..mirrored, at: :x4000 },
+    register: Register { ..boards.mirrored, at: :x4000 },
     save: Save { at: :x4000, gate: :always_open },
   }
 
@@ -430,8 +426,7 @@ test "no dropout during a write gets past the register's gate" {
 
 test "no dropout during a write leaves a mark on a save that's always open" {
   set_time_limit(120s)
-  save = Save { at: :x6000, gate: :always_open }
-  image = padded_image(Scheme { ..boards.keyed, banks: 2, save }, [:short])
+  image = padded_image(Scheme { ..boards.keyed, banks: 2, save: boards.open_save }, [:short])
   try_on_each_write(image, each(:address(13), :address(14)))
 }
 
@@ -546,14 +541,14 @@ test "a peek shows what its writes bring up, and refuses only what a whole dump 
     asked = request_of(region, offset, writes)
     if peek_at(image, asked, condition).0 is none { continue }
 
-    schemes = dump_of(image).0.evidence.remaining
+    schemes = checked_dump(image).0.evidence.remaining
     expect not asked.probe.is_safe(schemes)
     return
   }
 }
 
 test "a peek with no write makes none and reads no whole bank, in any region and at any speed" {
-  image = random_image(Scheme { ..boards.keyed, save: Save { at: :x6000, gate: :always_open } })
+  image = random_image(Scheme { ..boards.keyed, save: boards.open_save })
   (rom_waits, save_waits) = each((0, 7), (7, 0), (3, 4))
   asked = request_of(each(Region.all), 0x1ff0, [])
   (refusal, meter) = peek_at(image, asked, Condition { rom_waits, save_waits })
@@ -570,7 +565,7 @@ test "a run that never writes is spared A15's further trials" {
 }
 
 test "a peek with writes reads only the two banks in view, whether or not it's refused" {
-  image = random_image(Scheme { ..boards.keyed, banks: 32, register: mirrored })
+  image = random_image(Scheme { ..boards.keyed, banks: 32, register: boards.mirrored })
   (words, expected) = each(
     ("8000 2000=1F", none),
     ("8000 2000=03 3FFF=04", none),
@@ -586,7 +581,7 @@ test "a peek with writes reads only the two banks in view, whether or not it's r
 
 test "a peek refuses to write to a save that's always open, or that the register has opened" {
   (save, words) = each(
-    (Save { at: :x6000, gate: :always_open }, "8000 7FFF=01"),
+    (boards.open_save, "8000 7FFF=01"),
     (Save { at: :x2000, gate: :always_open }, "8000 2000=03"),
     (Save { at: :x8000, gate: :register_bit }, "8000 2000=80 8000=01"),
   )
@@ -596,7 +591,7 @@ test "a peek refuses to write to a save that's always open, or that the register
 }
 
 test "a peek reads further banks if they look too alike to show whether its writes are safe" {
-  register = Register { ..mirrored, at: :upper_half }
+  register = Register { ..boards.mirrored, at: :upper_half }
   board = Scheme { banks: 8, fixed_bank: :first, register, save: none }
   (asked, fills) = (request_for("8000 8000=01 8000=02"), List.filled(8, Fill.stub))
   (refusal, meter) = peek_at(padded_image(board, fills), asked)
@@ -624,13 +619,12 @@ test "a contact that seldom drops out ends a peek, or leaves its line and the sa
   scheme: Scheme,
   writes: FewWrites,
   region: Region,
-  pin: bus.Pin,
-  rarity: Rarity,
+  smudge: Smudge,
   seed: Int,
 ) {
   set_time_limit(120s)
   (image, asked) = (random_image(scheme, seed), request_of(region, 0, writes))
-  dirt = Dirt { pin, percent: F64(rarity) / 100.0 }
+  dirt = smudge.up_to(percent: 3.0)
   var cartridge = Cartridge(image, Condition { dirt: [dirt], noise_seed: seed })
   expected = plain_peek(image, asked)
   expect with Bus = edit cartridge { stops_or_is_right(asked, expected) }
@@ -641,7 +635,7 @@ test "a contact that seldom drops out ends a peek, or leaves its line and the sa
 test "no dropout while a line is read gets a wrong one shown" {
   set_time_limit(120s)
   (image, asked) = (random_image(boards.keyed), request_for(each("8000 2000=02", "6000 0000=0A")))
-  (expected, known) = (plain_peek(image, asked), dump_of(image).0.evidence)
+  (expected, known) = (plain_peek(image, asked), checked_dump(image).0.evidence)
   for pin in bus.pins {
     for from in 0..160 by 3 {
       for length in [1, 2, 20, 40, 80] {
@@ -655,7 +649,7 @@ test "no dropout while a line is read gets a wrong one shown" {
 }
 
 test "a peek's writes that stray onto a save that's always open are all put back" {
-  image = random_image(Scheme { ..boards.keyed, save: Save { at: :x6000, gate: :always_open } })
+  image = random_image(Scheme { ..boards.keyed, save: boards.open_save })
   asked = request_for("8000 2000=01 3FFF=02")
   (_, meter) = peek_at(image, asked)
   var most_hits = 0

@@ -1,3 +1,5 @@
+import ./boards { by_data, mirrored }
+
 fn board(register: Register, save: Save? = none) -> Scheme {
   Scheme { banks: 8, fixed_bank: :last, register, save }
 }
@@ -8,35 +10,33 @@ fn shown(scheme: Scheme, writes: [(u16, u8)], region: Region) -> Page? {
   scheme.page_at(latches, region)
 }
 
-const by_data = Register { at: :x2000, source: :data_pins, past_end: :mirrored }
-
 test "a write to the register switches the window, and not the fixed bank" {
-  expect shown(board(by_data), [], :x8000) == :bank(0)
-  expect shown(board(by_data), [(0x3fff, 5)], :x8000) == :bank(5)
-  expect shown(board(by_data), [(0x3fff, 5)], :xe000) == :bank(7)
-  expect shown(board(by_data), [(0x1fff, 5), (0x4000, 5)], :x8000) == :bank(0)
-  expect shown(board(by_data), [], :x2000) is none
+  expect shown(board(mirrored), [], :x8000) == :bank(0)
+  expect shown(board(mirrored), [(0x3fff, 5)], :x8000) == :bank(5)
+  expect shown(board(mirrored), [(0x3fff, 5)], :xe000) == :bank(7)
+  expect shown(board(mirrored), [(0x1fff, 5), (0x4000, 5)], :x8000) == :bank(0)
+  expect shown(board(mirrored), [], :x2000) is none
 }
 
 test "a register on the address pins ignores the data" {
-  scheme = board(Register { ..by_data, at: :upper_half, source: :address_pins })
+  scheme = board(Register { ..mirrored, at: :upper_half, source: :address_pins })
   expect shown(scheme, [(each(0x8003, 0xff03), 5)], :x8000) == :bank(3)
 }
 
 test "a bank past the end is a mirror, or silent" {
-  expect shown(board(by_data), [(0x2000, 11)], :x8000) == :bank(3)
-  expect shown(board(Register { ..by_data, past_end: :silent }), [(0x2000, 8)], :x8000) is none
+  expect shown(board(mirrored), [(0x2000, 11)], :x8000) == :bank(3)
+  expect shown(board(by_data), [(0x2000, 8)], :x8000) is none
 }
 
 test "the key opens a keyed save, and another value closes it" {
-  scheme = board(by_data, Save { at: :x6000, gate: :key })
+  scheme = board(mirrored, Save { at: :x6000, gate: :key })
   expect shown(scheme, [], :x6000) is none
   expect shown(scheme, [(0x0000, 0x0a), (0x2000, 1)], :x6000) == :save
   expect shown(scheme, [(0x0000, 0x0a), (0x1000, 1)], :x6000) is none
 }
 
 test "the register's top bit can put the save in place of the window" {
-  scheme = board(by_data, Save { at: :x8000, gate: :register_bit })
+  scheme = board(mirrored, Save { at: :x8000, gate: :register_bit })
   expect shown(scheme, [(0x2000, 0x82)], :x8000) == :save
   expect shown(scheme, [(0x2000, 0x42)], :x8000) == :bank(2)
 }

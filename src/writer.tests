@@ -1,12 +1,12 @@
 import random
 import ./boards { Fill }
 import ./bus { Region, Waits }
-import ./glitches { Dropout, Glitchy }
+import ./glitches { Dropout, Glitchy, Smudge }
 import ./image { Image }
 import ./prober { Coverage }
 import ./restoration { Refusal, SavedGame }
 import ./scheme { Register, Save, Source, Span }
-import ./sim/cartridge { Cartridge, Condition, Dirt, Meter }
+import ./sim/cartridge { Cartridge, Condition, Meter }
 import ./sim/mystery { random_image }
 
 fn plan_for(
@@ -73,8 +73,8 @@ test "any board with a save takes another, however it's padded" (
 
 test "a blank save among unused banks is out of a quick dump's reach, but not a full one's" {
   save = Save { at: :x8000, gate: :register_bit }
-  register = Register { ..boards.by_data, past_end: :mirrored }
-  image = boards.padded_image(Scheme { banks: 2, fixed_bank: :first, register, save }, [])
+  board = Scheme { banks: 2, fixed_bank: :first, register: boards.mirrored, save }
+  image = boards.padded_image(board, [])
   expect not is_within_reach(image, other_save(), Condition {}, :simplest_scheme)
   expect is_within_reach(image, other_save(), Condition {}, :every_scheme)
 }
@@ -114,7 +114,7 @@ test "a gate is opened again only after a write that closes it" {
 // A board for each way to open a save. On the last two, a write to it can also close it.
 fn each_gate() -> Scheme {
   save = each(
-    Save { at: :x6000, gate: :always_open },
+    boards.open_save,
     Save { at: :x4000, gate: :key },
     Save { at: :x2000, gate: :register_bit },
     Save { at: :x8000, gate: :register_bit },
@@ -177,17 +177,14 @@ test "a gate that stays shut for one pass doesn't pass for a blank save" {
   expect not restore_with(dropout, image, plan).0
 }
 
-type Rarity = Int where 1 <= it <= 300  // In ten-thousandths of a percent.
-
 test "a contact that gets dirty after the backup fails the restore, or leaves the save right" (
-  pin: bus.Pin,
-  rarity: Rarity,
+  smudge: Smudge,
   seed: Int,
 ) {
   set_time_limit(120s)
   image = random_image(each_gate(), seed)
   plan = clean_plan(image, other_save(seed))
-  dirt = Dirt { pin, percent: F64(rarity) / 10_000.0 }
+  dirt = smudge.up_to(percent: 0.03)
   var cartridge = Cartridge(image, Condition { dirt: [dirt], noise_seed: seed })
   changed: Size? = with Bus = edit cartridge { restore(plan) } catch PartlyWritten(_) { none }
   expect cartridge.latches == Latches {}
