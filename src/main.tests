@@ -11,28 +11,25 @@ import ./scheme { Register, Save, Scheme }
 import ./sim/cartridge { Condition, Dirt }
 import ./sim/mystery { random_image }
 
-const keyed_json = `"banks": 4, "fixed_bank": "last", "register": {"at": "2000-3FFF", "source": "data_pins", "past_end": "silent"}`
+const clean = Condition { rom_waits: 2 }
 
-fn cartridge_json(
-  save: Str = `"at": "6000-7FFF", "gate": "key"`,
-  condition: Str = `"rom_waits": 3`,
-) -> Text {
-  `{"scheme": {` + keyed_json + `, "save": {` + save + `}}, "condition": {` + condition + `}}`
+fn dirty(dirt: Dirt) -> Condition { Condition { ..clean, dirt: [dirt] } }
+
+// The first cycles find this contact, so any other refusal came before them.
+const dirty_d3 = dirty(Dirt { pin: :data(3), percent: 50.0 })
+
+// Plays the scene on a machine that has this cartridge in the folder `cart`.
+fn with_cartridge(image: Image, condition: Condition = clean, scene: fn()) {
+  scenarios.run(main, autostart: false, () => {
+    folders.save_cartridge("cart", Cartridge(image, condition))
+    scene()
+  })
 }
 
-fn with_cartridge(json: Str, scene: fn()) {
-  image = mystery.random_image(boards.keyed)
-  rom = image.rom()
-  scenarios.run(
-    main,
-    autostart: false,
-    files: [
-      ("cart/cartridge.json", json.bytes),
-      ("cart/rom.bin", rom),
-      ("cart/save.bin", image.bytes(:save)),
-    ],
-    scene,
-  )
+// Writes the two files of a dump that a restore reads.
+fn write_dump(folder: Str, rom: [u8], save: [u8]) {
+  write_file("{folder}/rom.bin", rom)
+  write_file("{folder}/save.bin", save)
 }
 
 fn refusal(exit_code: u8, message: Str) -> CommandResult {
@@ -40,7 +37,7 @@ fn refusal(exit_code: u8, message: Str) -> CommandResult {
 }
 
 test "a dump has the cartridge's contents, and describes its board" with scenarios {
-  with_cartridge(cartridge_json(), () => {
+  with_cartridge(random_image(boards.keyed), Condition { rom_waits: 3 }, () => {
     stdout = """
       Contacts  all passed
       Speed     3 waits per read
@@ -62,15 +59,14 @@ test "a dump has the cartridge's contents, and describes its board" with scenari
 }
 
 test "board.json and the report give the identical banks, and no others" with scenarios {
-  with_cartridge(cartridge_json(), () => {
-    var image = boards.padded_image(boards.keyed, [:unused, :unused, :unused])
-    image.banks[1][4000] = 0xfe
-    write_file("cart/rom.bin", image.rom())
+  var image = boards.padded_image(boards.keyed, [:unused, :unused, :unused], save_fill: :full)
+  image.banks[1][4000] = 0xfe
+  with_cartridge(image, scene: () => {
     outcome = run_command("dump cart -o out")
     expect outcome.exit_code == 0 and outcome.stdout.contains("Identical banks  0 = 2\n\n")
     expect read_file_bytes("out/rom.bin") == image.rom()
 
-    board = json.decode<Description>(read_file("out/board.json") else panic("it wasn't saved"))
+    board = saved_board()
     expect board.is_complete
       and board.candidates.map(candidate => candidate.scheme) == [boards.keyed]
     expect board.candidates[0].identical_banks == [[0, 2]]
@@ -78,7 +74,7 @@ test "board.json and the report give the identical banks, and no others" with sc
 }
 
 test "the speed that's reported is slow enough for the save" with scenarios {
-  with_cartridge(cartridge_json(condition: `"rom_waits": 1, "save_waits": 6`), () => {
+  with_cartridge(random_image(boards.keyed), Condition { rom_waits: 1, save_waits: 6 }, () => {
     expect run_command("dump cart -o out").stdout.contains("Speed     6 waits per read")
     expect read_file("out/board.json") is some(board) and board.contains(`"read_waits": 6`)
   })
@@ -92,8 +88,11 @@ test "a cartridge that's made can be dumped" with scenarios {
   })
 }
 
+// Every write to this board's register would land on its save.
+const save_over_register = Scheme { ..boards.keyed, save: Save { at: :x2000, gate: :always_open } }
+
 test "a dump that would have to risk the save says that it may be incomplete" with scenarios {
-  with_cartridge(cartridge_json(save: `"at": "2000-3FFF", "gate": "always_open"`), () => {
+  with_cartridge(random_image(save_over_register), scene: () => {
     outcome = run_command("dump cart -o out")
     expect outcome.exit_code == 4 and outcome.stdout.contains("19 schemes fit.")
     expect outcome.stdout.contains("some memory wasn't read under 14 of these.\nReaching it would")
@@ -102,22 +101,50 @@ test "a dump that would have to risk the save says that it may be incomplete" wi
 }
 
 test "banks that are out of reach aren't called identical" with scenarios {
-  board = cartridge_json(save: `"at": "2000-3FFF", "gate": "always_open"`).replace("last", "first")
-  with_cartridge(board, () => {
+  with_cartridge(random_image(Scheme { ..save_over_register, fixed_bank: :first }), scene: () => {
     outcome = run_command("dump cart -o out")
     expect outcome.exit_code == 4 and not outcome.stdout.contains("Identical")
   })
 }
 
 test "a dirty contact is named, and nothing is saved" with scenarios {
-  with_cartridge(cartridge_json(condition: `"dirt": [{"pin": "A9", "percent": 20}]`), () => {
+  condition = Condition { dirt: [Dirt { pin: :address(9), percent: 20.0 }] }
+  with_cartridge(random_image(boards.keyed), condition, () => {
     expect run_command("dump cart -o out") == refusal(1, "clean these contacts and try again: A9")
     expect read_file_bytes("out/rom.bin") is none
   })
 }
 
+const by_hand = `
+  {"scheme": {"banks": 4, "fixed_bank": "last",
+              "register": {"at": "2000-3FFF", "source": "data_pins", "past_end": "silent"},
+              "save": {"at": "6000-7FFF", "gate": "key"}},
+   "condition": {"rom_waits": 1, "save_waits": 6,
+                 "dirt": [{"pin": "A9", "percent": 20}, {"pin": "D3", "percent": 50}]}}
+  `
+
+test "a cartridge.json that's written by hand is read as it's meant" with scenarios {
+  (text, board) = each(
+    (Text(by_hand), boards.keyed),
+    (by_hand.replace("last", "first"), Scheme { ..boards.keyed, fixed_bank: :first }),
+    (by_hand.replace("6000-7FFF", "2000-3FFF").replace("key", "always_open"), save_over_register),
+  )
+
+  with_cartridge(random_image(boards.keyed), scene: () => {
+    write_file("cart/cartridge.json", text)
+    cartridge = load_cartridge("cart")
+    expect cartridge.image == random_image(board)
+    expect cartridge.condition == Condition {
+      rom_waits: 1,
+      save_waits: 6,
+      dirt: [Dirt { pin: :address(9), percent: 20.0 }, Dirt { pin: :data(3), percent: 50.0 }],
+    }
+  })
+}
+
 test "a pin that doesn't exist is refused" with scenarios {
-  with_cartridge(cartridge_json(condition: `"dirt": [{"pin": "D8", "percent": 20}]`), () => {
+  with_cartridge(random_image(boards.keyed), scene: () => {
+    write_file("cart/cartridge.json", by_hand.replace("A9", "D8"))
     expect run_command("dump cart -o out") == refusal(
       2,
       `cartridge.json: "condition.dirt[0].pin": must be a pin from A0 to A15, or from D0 to D7`,
@@ -126,7 +153,7 @@ test "a pin that doesn't exist is refused" with scenarios {
 }
 
 test "a ROM of the wrong size is refused" with scenarios {
-  with_cartridge(cartridge_json(), () => {
+  with_cartridge(random_image(boards.keyed), scene: () => {
     for size in [0, 32767, 32769] {
       write_file("cart/rom.bin", List.filled(size, u8(1)))
       expect run_command("dump cart -o out")
@@ -136,7 +163,7 @@ test "a ROM of the wrong size is refused" with scenarios {
 }
 
 test "a folder that exists is never replaced" with scenarios {
-  with_cartridge(cartridge_json(), () => {
+  with_cartridge(random_image(boards.keyed), scene: () => {
     save = read_file_bytes("cart/save.bin")
     expect run_command("make cart").exit_code == 3
     expect run_command("dump cart -o cart").exit_code == 3
@@ -144,11 +171,8 @@ test "a folder that exists is never replaced" with scenarios {
   })
 }
 
-// The first cycles find this contact, so any other refusal came before them.
-const dirty_d3 = `"rom_waits": 2, "dirt": [{"pin": "D3", "percent": 50}]`
-
 test "an output that's taken or has no parent is refused before any bus cycle" with scenarios {
-  with_cartridge(cartridge_json(condition: dirty_d3), () => {
+  with_cartridge(random_image(boards.keyed), dirty_d3, () => {
     write_file("out/keep.txt", "mine\n")
     expect run_command("dump cart -o out") == refusal(3, "the dump wasn't saved: it already exists")
     expect read_file("out/keep.txt") == "mine\n"
@@ -165,7 +189,7 @@ test "the cartridge is touched only if the output could be saved" with scenarios
   out = each("new", "folder", "file", "link", "dangling", "locked")
     + each("", "/", "/.", "/new", "/new/new")
 
-  with_cartridge(cartridge_json(condition: dirty_d3), () => {
+  with_cartridge(random_image(boards.keyed), dirty_d3, () => {
     write_file("file", "mine")
     io.make_folders("folder")
     file_details.make_folder("locked", mode: 0o500)
@@ -187,7 +211,7 @@ test "the cartridge is touched only if the output could be saved" with scenarios
 }
 
 test "a wrong cartridge is reported ahead of a wrong output" with scenarios {
-  with_cartridge(cartridge_json(), () => {
+  with_cartridge(random_image(boards.keyed), scene: () => {
     expect run_command("dump missing -o cart").exit_code == 2
   })
 }
@@ -201,7 +225,7 @@ fn take_name(folder: Path) -> Bool {
 
 test "a folder that appears at any point in a dump is never replaced" with scenarios {
   set_time_limit(120s)
-  with_cartridge(cartridge_json(), () => {
+  with_cartridge(random_image(boards.keyed), scene: () => {
     var operation = 1
     loop {
       out: Path = "./out{operation}"
@@ -222,13 +246,6 @@ test "a folder that appears at any point in a dump is never replaced" with scena
   })
 }
 
-fn with_image(image: Image, dirt: [Dirt] = [], scene: fn()) {
-  scenarios.run(main, autostart: false, () => {
-    folders.save_cartridge("cart", Cartridge(image, Condition { rom_waits: 2, dirt }))
-    scene()
-  })
-}
-
 fn saved_board() -> Description {
   json.decode<Description>(read_file("out/board.json") else panic("it wasn't saved"))
 }
@@ -236,7 +253,7 @@ fn saved_board() -> Description {
 const small_chip_hint = " (if cleaning doesn't help, the ROM may be a small chip: try --small-chip)"
 
 test "a cartridge that looks small is refused, with a hint" with scenarios {
-  with_image(boards.repeating(random_image(boards.lone), 0x1000), scene: () => {
+  with_cartridge(boards.repeating(random_image(boards.lone), 0x1000), scene: () => {
     expect run_command("dump cart -o out")
       == refusal(1, "clean these contacts and try again: A12{small_chip_hint}")
     expect not io.exists("out")
@@ -244,7 +261,7 @@ test "a cartridge that looks small is refused, with a hint" with scenarios {
 }
 
 test "--small-chip reads a 4 KiB chip without a write" with scenarios {
-  with_image(boards.repeating(random_image(boards.lone), 0x1000), scene: () => {
+  with_cartridge(boards.repeating(random_image(boards.lone), 0x1000), scene: () => {
     outcome = run_command("dump cart -o out --small-chip")
     expect outcome.exit_code == 4 and outcome.stdout.contains("including 0 writes")
     expect outcome.stdout.starts_with("Contacts  A12 unchecked, the rest passed\n")
@@ -260,7 +277,7 @@ test "--small-chip reads a 4 KiB chip without a write" with scenarios {
 
 test "--small-chip reads a 2 KiB chip, and a save that's always open" with scenarios {
   board = Scheme { ..boards.lone, save: boards.open_save }
-  with_image(boards.repeating(random_image(board), 0x800), scene: () => {
+  with_cartridge(boards.repeating(random_image(board), 0x800), scene: () => {
     outcome = run_command("dump cart -o out --small-chip")
     expect outcome.exit_code == 4 and outcome.stdout.contains("including 0 writes")
     expect outcome.stdout.starts_with("Contacts  A11, A12 unchecked, the rest passed\n")
@@ -275,7 +292,7 @@ test "--small-chip reads a 2 KiB chip, and a save that's always open" with scena
 }
 
 test "--small-chip changes nothing for a chip that fills its bank" with scenarios {
-  with_image(random_image(boards.lone), scene: () => {
+  with_cartridge(random_image(boards.lone), scene: () => {
     outcome = run_command("dump cart -o out --small-chip")
     expect outcome == run_command("dump cart -o plain") and outcome.exit_code == 0
     expect outcome.stdout.contains("all passed") and outcome.stdout.contains("362 schemes fit.")
@@ -287,7 +304,7 @@ test "--small-chip changes nothing for a chip that fills its bank" with scenario
 
 test "--small-chip doesn't excuse a dead A11, or an A12 that misreads" with scenarios {
   dirt = each(Dirt { pin: :address(11), percent: 100.0 }, Dirt { pin: :address(12), percent: 50.0 })
-  with_image(random_image(boards.lone), [dirt], () => {
+  with_cartridge(random_image(boards.lone), dirty(dirt), () => {
     expect run_command("dump cart -o out --small-chip")
       == refusal(1, "clean these contacts and try again: {dirt.pin}")
   })
@@ -301,7 +318,7 @@ test "any board of small chips gives what's in view at a reset, and is never wri
 ) with scenarios {
   set_time_limit(120s)
   image = boards.repeating(random_image(board, seed), chip.bytes)
-  with_image(image, scene: () => {
+  with_cartridge(image, scene: () => {
     command = if is_quick { "dump cart -o out --quick" } else { "dump cart -o out" }
     expect run_command(command)
       == refusal(1, "clean these contacts and try again: {chip.idle_pins}{small_chip_hint}")
@@ -329,7 +346,7 @@ test "any board of small chips gives what's in view at a reset, and is never wri
 test "--small-chip changes nothing for a blank ROM, or one that repeats every 512 bytes"
     with scenarios {
   (bytes, idle_pins) = each((1, bus.pins[..13]), (512, bus.pins[9..13]))
-  with_image(boards.repeating(random_image(boards.lone), bytes), scene: () => {
+  with_cartridge(boards.repeating(random_image(boards.lone), bytes), scene: () => {
     for option in ["", "--small-chip"] {
       expect run_command("dump cart -o out {option}")
         == refusal(1, "clean these contacts and try again: {report.pins_text(idle_pins)}")
@@ -338,7 +355,7 @@ test "--small-chip changes nothing for a blank ROM, or one that repeats every 51
 }
 
 test "--quick changes nothing for a small chip" with scenarios {
-  with_image(boards.repeating(random_image(boards.keyed), 0x400), scene: () => {
+  with_cartridge(boards.repeating(random_image(boards.keyed), 0x400), scene: () => {
     outcome = run_command("dump cart -o out --small-chip")
     expect outcome == run_command("dump cart -o quick --small-chip --quick")
       and outcome.exit_code == 4
@@ -346,15 +363,12 @@ test "--quick changes nothing for a small chip" with scenarios {
   })
 }
 
-// The cartridge has a blank save, and the folder `old` has its ROM and an earlier save.
-fn with_lost_save(image: Image, scene: fn()) {
-  blank = Image { ..image, save: List.filled(bus.page_size, u8('.')) }
-  scenarios.run(main, autostart: false, () => {
-    folders.save_cartridge("cart", Cartridge(blank, Condition { rom_waits: 2, save_waits: 4 }))
-    write_file("old/rom.bin", image.rom())
-    write_file("old/save.bin", image.bytes(:save))
-    scene()
-  })
+const slow_save = Condition { rom_waits: 2, save_waits: 4 }
+
+// Keeps the cartridge's ROM and save in the folder `old`, and then blanks its save.
+fn lose_save() {
+  write_dump("old", io.read("cart/rom.bin"), io.read("cart/save.bin"))
+  write_file("cart/save.bin", List.filled(bus.page_size, u8('.')))
 }
 
 // An image whose save differs from a blank one in just this many bytes.
@@ -399,7 +413,8 @@ test "a restore backs up the cartridge and puts the save back, and a second has 
     (boards.ungated, 1, "1 byte"),
   )
 
-  with_lost_save(played(board, changed), () => {
+  with_cartridge(played(board, changed), slow_save, () => {
+    lose_save()
     (cartridge, old_files) = (files_in("cart"), files_in("old"))
     before = run_command("dump cart -o before")
     expect files_in("cart") == cartridge
@@ -419,7 +434,8 @@ test "a restore backs up the cartridge and puts the save back, and a second has 
 }
 
 test "the last line of a restore counts the backup, the writing and the read-back" with scenarios {
-  with_lost_save(played(boards.keyed), () => {
+  with_cartridge(played(boards.keyed), slow_save, () => {
+    lose_save()
     expect run_command("dump cart -o before").stdout
       .ends_with("\n91,674 bus cycles, including 74 writes, took 353,630 ticks.\n")
 
@@ -443,21 +459,11 @@ test "a restore that's refused keeps its backup, and leaves the save alone" with
     (boards.lone, 0, "can't tell how to reach the save"),
   )
 
-  with_image(random_image(board), scene: () => {
-    write_file("old/rom.bin", random_image(board, rom_seed).rom())
-    write_file("old/save.bin", List.filled(bus.page_size, u8(1)))
+  with_cartridge(random_image(board), scene: () => {
+    write_dump("old", random_image(board, rom_seed).rom(), List.filled(bus.page_size, u8(1)))
     cartridge = files_in("cart")
     expect run_command("restore cart old -o backup") == refusal(5, message)
     expect files_in("cart") == cartridge and files_in("backup")[1..] == cartridge[1..]
-  })
-}
-
-fn with_dirty_cartridge(scene: fn()) {
-  image = random_image(boards.ungated)
-  with_image(image, [Dirt { pin: :data(3), percent: 50.0 }], () => {
-    write_file("old/rom.bin", image.rom())
-    write_file("old/save.bin", image.bytes(:save))
-    scene()
   })
 }
 
@@ -467,7 +473,9 @@ test "a restore refuses wrong files ahead of a wrong backup, and creates nothing
     ("rom.bin", [0, 8193, 3 * 8192, 64 * 8192], "must be 1, 2, 4, 8, 16 or 32 banks of 8 KiB"),
   )
 
-  with_dirty_cartridge(() => {
+  image = random_image(boards.ungated)
+  with_cartridge(image, dirty_d3, () => {
+    write_dump("old", image.rom(), image.bytes(:save))
     names = io.list_names(".")
     for size in sizes {
       write_file("old/{name}", List.filled(size, u8(1)))
@@ -485,7 +493,9 @@ test "a restore refuses wrong files ahead of a wrong backup, and creates nothing
 
 test "a restore refuses an unusable backup before any bus cycle, and then fails as a dump does"
     with scenarios {
-  with_dirty_cartridge(() => {
+  image = random_image(boards.ungated)
+  with_cartridge(image, dirty_d3, () => {
+    write_dump("old", image.rom(), image.bytes(:save))
     names = io.list_names(".")
     expect run_command("restore cart old -o old")
       == refusal(3, "the dump wasn't saved: it already exists")
@@ -500,7 +510,8 @@ test "a restore refuses an unusable backup before any bus cycle, and then fails 
 }
 
 test "a restore has no --small-chip, and doesn't hint at it" with scenarios {
-  with_lost_save(boards.repeating(played(boards.ungated), 0x1000), () => {
+  with_cartridge(boards.repeating(played(boards.ungated), 0x1000), slow_save, () => {
+    lose_save()
     expect run_command("restore cart old -o backup")
       == refusal(1, "clean these contacts and try again: A12")
     expect run_command("restore cart old -o backup --small-chip").exit_code == 2
@@ -508,14 +519,19 @@ test "a restore has no --small-chip, and doesn't hint at it" with scenarios {
 }
 
 test "a quick restore makes a quick backup, and succeeds" with scenarios {
-  with_lost_save(played(Scheme { ..boards.keyed, banks: 2, register: boards.mirrored }), () => {
-    before = run_command("dump cart -o before --quick")
-    outcome = run_command("restore cart old -o backup --quick")
-    expect before.exit_code == 4 and outcome.exit_code == 0
-    expect all_but_cost(outcome.stdout)
-      == all_but_cost(with_line(before, "Restored the save, changing 8,192 bytes."))
-    expect read_file_bytes("cart/save.bin") == read_file_bytes("old/save.bin")
-  })
+  with_cartridge(
+    played(Scheme { ..boards.keyed, banks: 2, register: boards.mirrored }),
+    slow_save,
+    () => {
+      lose_save()
+      before = run_command("dump cart -o before --quick")
+      outcome = run_command("restore cart old -o backup --quick")
+      expect before.exit_code == 4 and outcome.exit_code == 0
+      expect all_but_cost(outcome.stdout)
+        == all_but_cost(with_line(before, "Restored the save, changing 8,192 bytes."))
+      expect read_file_bytes("cart/save.bin") == read_file_bytes("old/save.bin")
+    },
+  )
 }
 
 test "a cartridge keeps a save that was partly written, and the backup has the old one"
@@ -525,17 +541,16 @@ test "a cartridge keeps a save that was partly written, and the backup has the o
 
   // This noise lets the backup through, and then sends a write to another byte.
   dirt = Dirt { pin: :address(3), percent: 0.005 }
-  var chip = Cartridge(image, Condition { rom_waits: 2, dirt: [dirt], noise_seed: 22 })
-  scenarios.run(main, autostart: false, () => {
-    folders.save_cartridge("cart", chip)
-    write_file("old/rom.bin", game.rom)
-    write_file("old/save.bin", game.save)
+  condition = Condition { ..dirty(dirt), noise_seed: 22 }
+  with_cartridge(image, condition, () => {
+    write_dump("old", game.rom, game.save)
     expect run_command("restore cart old -o backup") == refusal(
       6,
       "the save may be partly written, so clean the contacts and restore again "
         + "(the old one is in the backup)",
     )
 
+    var chip = Cartridge(image, condition)
     with Bus = edit chip {
       expect writer.restore(restoration.plan(prober.dump(), game)) fails writer.PartlyWritten {}
     }
@@ -554,7 +569,8 @@ test "a cartridge keeps a save that was partly written, and the backup has the o
 }
 
 test "a save.bin that can't be replaced fails the restore, unless it needn't be" with scenarios {
-  with_lost_save(played(boards.ungated), () => {
+  with_cartridge(played(boards.ungated), slow_save, () => {
+    lose_save()
     cartridge = files_in("cart")
     file_details.chmod("cart", 0o500)
     expect run_command("restore cart old -o backup")
@@ -567,7 +583,8 @@ test "a save.bin that can't be replaced fails the restore, unless it needn't be"
 test "wherever a restore is stopped, the old save is in the cartridge or in the backup"
     with scenarios {
   set_time_limit(120s)
-  with_lost_save(played(boards.ungated), () => {
+  with_cartridge(played(boards.ungated), slow_save, () => {
+    lose_save()
     (lost, wanted) = (io.read("cart/save.bin"), io.read("old/save.bin"))
     var operation = 1
     loop {
@@ -588,9 +605,9 @@ test "wherever a restore is stopped, the old save is in the cartridge or in the 
 }
 
 test "two restores at once leave one of their saves whole, and lose no other" with scenarios {
-  with_lost_save(played(boards.ungated), () => {
-    write_file("other/rom.bin", io.read("old/rom.bin"))
-    write_file("other/save.bin", List.filled(bus.page_size, u8(1)))
+  with_cartridge(played(boards.ungated), slow_save, () => {
+    lose_save()
+    write_dump("other", io.read("old/rom.bin"), List.filled(bus.page_size, u8(1)))
     lost = read_file_bytes("cart/save.bin")
     (one, another) = tasks.all(
       () => run_command("restore cart old -o first"),
@@ -618,8 +635,7 @@ test "a peek shows a bank, the fixed bank, the save or silence, and changes no f
   image.banks[3][..16].copy_from("s70swUvBr4pWpDvL")
   image.banks[0][0x1ff0..].copy_from("hbXFwLK7v80zCtWR")
   if edit image.save is some(save) { save[0x1ff0..].copy_from("46kB7LovMI1axG8T") }
-  scenarios.run(main, autostart: false, () => {
-    folders.save_cartridge("cart", Cartridge(image, Condition { rom_waits: 2, save_waits: 6 }))
+  with_cartridge(image, Condition { rom_waits: 2, save_waits: 6 }, () => {
     (names, cartridge) = (io.list_names("."), files_in("cart"))
     expect_line("8000 2000=03", "8000  73 37 30 73 77 55 76 42 72 34 70 57 70 44 76 4C")
     expect_line("FFF0", "FFF0  68 62 58 46 77 4C 4B 37 76 38 30 7A 43 74 57 52")
@@ -636,8 +652,7 @@ test "a peek reads the slowest chip, and tells blank bytes from silence" with sc
   image.banks[1][0x1ff0..].copy_from("HST9hswhfr9z3ahy")
   image.banks[2].fill(0)
   image.banks[2][16..].fill(0xff)
-  scenarios.run(main, autostart: false, () => {
-    folders.save_cartridge("cart", Cartridge(image, Condition { rom_waits: 7 }))
+  with_cartridge(image, Condition { rom_waits: 7 }, () => {
     expect_line("9FF0 C005=02", "9FF0  48 53 54 39 68 73 77 68 66 72 39 7A 33 61 68 79")
     expect_line("8000 C002=00", "8000 {" 00".repeat(16)}")
     expect_line("8010 C002=00", "8010 {" FF".repeat(16)}")
@@ -646,7 +661,7 @@ test "a peek reads the slowest chip, and tells blank bytes from silence" with sc
 
 test "a peek quotes a wrong argument ahead of wrong files, and before any bus cycle"
     with scenarios {
-  with_cartridge(cartridge_json(condition: dirty_d3), () => {
+  with_cartridge(random_image(boards.keyed), dirty_d3, () => {
     for folder in ["cart", "missing"] {
       for address in ["8008", "-800"] {
         expect run_command("peek {folder} {address}")
@@ -669,7 +684,7 @@ test "a peek quotes a wrong argument ahead of wrong files, and before any bus cy
 
 test "a dirty contact stops a peek as it does a dump" with scenarios {
   dirt = each(Dirt { pin: :data(3), percent: 50.0 }, Dirt { pin: :address(9), percent: 20.0 })
-  with_image(random_image(boards.plain), [dirt], () => {
+  with_cartridge(random_image(boards.plain), dirty(dirt), () => {
     for arguments in ["E000", "8000 2000=03"] {
       expect run_command("peek cart {arguments}")
         == refusal(1, "clean these contacts and try again: {dirt.pin}")
@@ -678,7 +693,8 @@ test "a dirty contact stops a peek as it does a dump" with scenarios {
 }
 
 test "a missed read stops a peek as it does a dump" with scenarios {
-  with_image(random_image(boards.keyed), [Dirt { pin: :address(3), percent: 0.03 }], () => {
+  dirt = Dirt { pin: :address(3), percent: 0.03 }
+  with_cartridge(random_image(boards.keyed), dirty(dirt), () => {
     outcome = run_command("peek cart 8000 2000=03")
     expect outcome.exit_code == 1 and outcome.stderr.starts_with("prober: reads at ")
     expect outcome == run_command("dump cart -o out")
@@ -686,13 +702,13 @@ test "a missed read stops a peek as it does a dump" with scenarios {
 }
 
 test "a peek refuses a cartridge that looks small, with no hint" with scenarios {
-  with_image(boards.repeating(random_image(boards.lone), 0x1000), scene: () => {
+  with_cartridge(boards.repeating(random_image(boards.lone), 0x1000), scene: () => {
     expect run_command("peek cart E000") == refusal(1, "clean these contacts and try again: A12")
   })
 }
 
 test "a peek refuses writes that could change the save, and says why" with scenarios {
-  with_cartridge(cartridge_json(), () => {
+  with_cartridge(random_image(boards.keyed), scene: () => {
     expect run_command("peek cart 6000 0000=0A 6000=55")
       == refusal(5, "these writes could land on the saved game, so they weren't made")
     expect run_command("peek cart 8000 0000=0A 2000=03") == refusal(
@@ -740,10 +756,8 @@ fn dirty_a15(percent: F64, noise_seed: Int) -> Condition {
 
 // The command names A15, and leaves every file as it was. The folder `new` has another save.
 fn expect_a15_named(image: Image, condition: Condition, command: Str) {
-  scenarios.run(main, autostart: false, () => {
-    folders.save_cartridge("cart", Cartridge(image, condition))
-    write_file("new/rom.bin", image.rom())
-    write_file("new/save.bin", counting(bus.page_size))
+  with_cartridge(image, condition, () => {
+    write_dump("new", image.rom(), counting(bus.page_size))
     (names, cartridge) = (io.list_names("."), files_in("cart"))
     expect run_command(command) == refusal(1, "clean these contacts and try again: A15")
     expect io.list_names(".") == names and files_in("cart") == cartridge
@@ -789,14 +803,13 @@ test "a slightly dirty A15 doesn't make a peek print another bank" with scenario
 const too_many_writes = "a peek takes at most 256 WRITEs"
 
 test "a peek that's long enough to confirm a false hunch is refused" with scenarios {
-  scenarios.run(main, autostart: false, () => {
-    folders.save_cartridge("cart", Cartridge(counting_image(register_at_a000), dirty_a15(0.1, 158)))
+  with_cartridge(counting_image(register_at_a000), dirty_a15(0.1, 158), () => {
     expect run_command("peek cart 8000 {sweep(8192)}") == refusal(2, too_many_writes)
   })
 }
 
 test "a peek takes 256 WRITEs, and refuses one more ahead of wrong files" with scenarios {
-  with_image(counting_image(register_at_a000), scene: () => {
+  with_cartridge(counting_image(register_at_a000), scene: () => {
     expect_line("8000 {sweep(256)}", "8000  31 0A 32 0A 33 0A 34 0A 35 0A 36 0A 37 0A 38 0A")
     for folder in ["cart", "missing"] {
       expect run_command("peek {folder} 8000 {sweep(257)}") == refusal(2, too_many_writes)
@@ -818,7 +831,8 @@ test "a quick restore that misses part of the ROM doesn't just blame the dump" w
     image.banks[bank][0] ^= u8(bank)
   }
 
-  with_lost_save(image, () => {
+  with_cartridge(image, slow_save, () => {
+    lose_save()
     expect run_command("restore cart old -o backup --quick") == refusal(5, quick_restore_refusal)
     expect run_command("restore cart old -o second").exit_code == 0
   })
@@ -828,7 +842,8 @@ test "a plain restore of a quick dump doesn't just call it another ROM" with sce
   var image =
     random_image(Scheme { ..boards.keyed, banks: 2, fixed_bank: :first, register: boards.mirrored })
   for bank, edit bytes in image.banks { bytes.copy_from("bank {bank + 1}".pad_end(bus.page_size)) }
-  with_lost_save(image, () => {
+  with_cartridge(image, slow_save, () => {
+    lose_save()
     write_file("old/rom.bin", image.banks[0])
     expect run_command("restore cart old -o backup") == refusal(5, plain_restore_refusal)
     expect run_command("restore cart old -o second --quick").exit_code == 0
@@ -848,7 +863,7 @@ test "if a cartridge's own dump is refused as another ROM, the message says what
   (dumped_with, restored_with, advice) =
     each(("", "--quick", "try without it"), ("--quick", "", "restore it with --quick"))
 
-  with_image(image, scene: () => {
+  with_cartridge(image, scene: () => {
     expect run_command("dump cart -o old {dumped_with}").exit_code is 0 | 4
     outcome = run_command("restore cart old -o backup {restored_with}")
     if not outcome.stderr.contains("another ROM") { return }
@@ -862,7 +877,7 @@ const save_not_looked_for = "\nSave      none in view, and a gated one wasn't lo
 
 test "--small-chip doesn't say that it found no save where it never looked" with scenarios {
   board = Scheme { ..boards.lone, save: boards.keyed.save }
-  with_image(boards.repeating(random_image(board), 0x1000), scene: () => {
+  with_cartridge(boards.repeating(random_image(board), 0x1000), scene: () => {
     outcome = run_command("dump cart -o out --small-chip")
     expect outcome.exit_code == 4 and outcome.stdout.contains(save_not_looked_for)
     expect outcome.stdout.ends_with(
@@ -889,16 +904,14 @@ test "a whole report gives the identical banks, and a restore adds one line to i
 
     """
 
-  with_cartridge(cartridge_json(condition: `"rom_waits": 1, "save_waits": 4`), () => {
-    write_file("cart/rom.bin", image.rom())
+  with_cartridge(image, Condition { rom_waits: 1, save_waits: 4 }, () => {
     expect run_command("dump cart -o out") == CommandResult {
       stdout: "{findings}\n91,672 bus cycles, including 74 writes, took 287,718 ticks.\n",
     }
 
     expect files_in("out")[1..] == files_in("cart")[1..]
 
-    write_file("old/rom.bin", image.rom())
-    write_file("old/save.bin", game)
+    write_dump("old", image.rom(), game)
     expect run_command("restore cart old -o backup") == CommandResult {
       stdout: "{findings}\nRestored the save, changing 1 byte.\n"
         + "108,068 bus cycles, including 78 writes, took 369,722 ticks.\n",
@@ -911,8 +924,7 @@ test "a whole report gives the identical banks, and a restore adds one line to i
 test "a quick dump's report says how to read the rest" with scenarios {
   register = Register { at: :xa000, source: :address_pins, past_end: :mirrored }
   image = random_image(Scheme { ..boards.plain, register })
-  scenarios.run(main, autostart: false, () => {
-    folders.save_cartridge("cart", Cartridge(image, Condition { rom_waits: 3 }))
+  with_cartridge(image, Condition { rom_waits: 3 }, () => {
     stdout = """
       Contacts  all passed
       Speed     3 waits per read
@@ -936,8 +948,7 @@ test "a quick dump's report says how to read the rest" with scenarios {
 
 test "a report says so if a register could be hidden under the save" with scenarios {
   image = random_image(boards.ungated)
-  scenarios.run(main, autostart: false, () => {
-    folders.save_cartridge("cart", Cartridge(image, Condition { save_waits: 2 }))
+  with_cartridge(image, Condition { save_waits: 2 }, () => {
     stdout = """
       Contacts  all passed
       Speed     2 waits per read
@@ -967,8 +978,7 @@ test "a write that strays onto the save stops a dump, and nothing is saved" with
 
   // This noise lets A14 through its trials, and then opens it during a write for 2007.
   condition = Condition { dirt: [Dirt { pin: :address(14), percent: 0.005 }], noise_seed: 12130 }
-  scenarios.run(main, autostart: false, () => {
-    folders.save_cartridge("cart", Cartridge(image, condition))
+  with_cartridge(image, condition, () => {
     (names, cartridge) = (io.list_names("."), files_in("cart"))
     expect run_command("dump cart -o out") == refusal(
       1,
