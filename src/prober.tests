@@ -1,3 +1,4 @@
+// The tests of a whole dump. Those of a peek, and of what precedes the first write, are in prober/.
 import ./boards { Fill, padded_image }
 import ./glitches { Dropout, Glitchy, Smudge }
 import ./scheme { PastEnd, Register, Save, Scheme, Source }
@@ -29,6 +30,13 @@ fn is_out_of_reach(scheme: Scheme) -> Bool {
     and scheme.register?.at.first == save.at.start
 }
 
+fn request_for(words: Str) -> Request {
+  parts = words.words().map(word => Text(word))
+  request.parse(parts[0], parts[1..])
+}
+
+// --- Boards ---
+
 test "any board is identified and read, and keeps its save" (
   scheme: Scheme,
   rom_waits: Waits,
@@ -51,21 +59,6 @@ test "a register that shares the save's addresses is left alone" {
   expect not found.evidence.is_complete()
 }
 
-test "a second half that differs by one bit isn't taken for a mirror" {
-  var image =
-    random_image(Scheme { banks: 32, fixed_bank: :first, register: boards.mirrored, save: none })
-  for bank in 16..32 { image.banks[bank] = image.banks[bank - 16] }
-  image.banks[29][4321] ^= 1
-  expect checked_dump(image).0.image == image
-}
-
-test "nothing is written over a dirty contact" {
-  dirt = Dirt { pin: bus.pins[each(0..24)], percent: 10.0 }
-  var cartridge = Cartridge(random_image(boards.keyed), Condition { dirt: [dirt] })
-  with Bus = edit cartridge { expect dump() fails contacts.Fault.suspect([dirt.pin]) }
-  expect cartridge.meter.writes == 0
-}
-
 // This board isn't in the catalog: it answers at C000 too.
 type Stranger { inner: Cartridge }
 
@@ -85,53 +78,24 @@ test "a board that fits no scheme isn't probed" {
   }
 }
 
-// What the checks and the deduction may add, including A15's further trials.
-const extra_cycles = 9000 + 4096
+// --- Mirrored, look-alike and padded pages ---
 
-fn expect_few_extra_cycles(scheme: Scheme) {
-  (_, meter) = checked_dump(random_image(scheme))
-
-  // Every mirror is read, and a fixed first bank is read in both of its places. A lone bank looks
-  // just like 32 copies behind a register, with one more as a save over the window. A first bank
-  // that's fixed looks like a lone one if the register is out of reach.
-  is_lone = scheme.banks == 1 or (scheme.fixed_bank == :first and is_out_of_reach(scheme))
-  banks = if is_lone or scheme.register?.past_end == :mirrored { 32 } else { scheme.banks }
-  var pages = banks + Int(scheme.fixed_bank == :first) + Int(is_lone or scheme.save is not none)
-
-  // That save takes two probes, since one that opens it at 8000 can't safely go on to write at
-  // 0000.
-  if is_lone and scheme.save is none { pages += 1 }
-  expect meter.reads + meter.writes + meter.resets < 2 * 8192 * pages + extra_cycles
+test "a second half that differs by one bit isn't taken for a mirror" {
+  var image =
+    random_image(Scheme { banks: 32, fixed_bank: :first, register: boards.mirrored, save: none })
+  for bank in 16..32 { image.banks[bank] = image.banks[bank - 16] }
+  image.banks[29][4321] ^= 1
+  expect checked_dump(image).0.image == image
 }
 
-test "finding the scheme adds few cycles to those that read the pages" (scheme: Scheme) {
-  set_time_limit(120s)
-  expect_few_extra_cycles(scheme)
-}
+test "banks that differ only in their number are told apart" {
+  var image = random_image(Scheme { ..boards.keyed, banks: 16 })
+  for bank in 0..16 {
+    image.banks[bank] = image.banks[0]
+    image.banks[bank][100] = u8(bank)
+  }
 
-test "a lone bank, which leaves the most schemes, is within that budget too" {
-  expect_few_extra_cycles(scheme.catalog[0])
-}
-
-test "a ROM with a little code in each bank takes just one more round of trials" {
-  image = boards.sparse_image()
-  reads = checked_dump(image).1.reads - checked_dump(random_image(image.scheme)).1.reads
-  expect reads < 4096 + 1000
-}
-
-test "a register that's out of reach costs no more cycles than a lone bank" {
-  (span, at) = each((scheme.Span.x2000, Region.x2000), (:x6000, :x6000))
-  register = Register { ..boards.by_data, at: span }
-  save = Save { at, gate: :always_open }
-  expect_few_extra_cycles(Scheme { banks: 4, fixed_bank: :first, register, save })
-}
-
-test "a quick dump skips the mirrors, and doesn't call itself complete" {
-  image = random_image(Scheme { ..boards.keyed, register: boards.mirrored })
-  (found, meter) = checked_dump(image, coverage: :simplest_scheme)
-  expect found.image == image and not found.evidence.is_complete()
-  expect found.evidence.remaining.map(scheme => scheme.banks) == [4, 8, 16, 32]
-  expect meter.reads < 2 * 8192 * 5 + extra_cycles
+  expect checked_dump(image).0.evidence.remaining == [image.scheme]
 }
 
 // Makes every page a copy of the first, apart from one byte that the first fingerprint misses.
@@ -183,6 +147,12 @@ test "the files of a cartridge whose pages are all the same behave as it does" {
   expect_same_behavior(checked_dump(image).0.image, image)
 }
 
+test "a save over the window is found even if it looks like every bank" {
+  image =
+    look_alike_image(Scheme { ..boards.keyed, save: Save { at: :x8000, gate: :register_bit } }, [])
+  expect checked_dump(image).0.image.save == image.save
+}
+
 test "short banks, unused banks and a blank save are all read" (
   scheme: Scheme,
   fills: List<Fill>,
@@ -211,12 +181,6 @@ test "a blank save is found behind any gate, even over a window of unused banks"
   expect found.image == image and found.evidence.is_complete()
 }
 
-test "a save over the window is found even if it looks like every bank" {
-  image =
-    look_alike_image(Scheme { ..boards.keyed, save: Save { at: :x8000, gate: :register_bit } }, [])
-  expect checked_dump(image).0.image.save == image.save
-}
-
 test "an unused upper half is part of the ROM, and a quick dump doesn't claim to have read it" {
   scheme = Scheme { banks: 8, fixed_bank: :first, register: boards.mirrored, save: none }
   image = padded_image(scheme, [:stub, :stub, :stub])
@@ -224,15 +188,58 @@ test "an unused upper half is part of the ROM, and a quick dump doesn't claim to
   expect not checked_dump(image, coverage: :simplest_scheme).0.evidence.is_complete()
 }
 
-test "banks that differ only in their number are told apart" {
-  var image = random_image(Scheme { ..boards.keyed, banks: 16 })
-  for bank in 0..16 {
-    image.banks[bank] = image.banks[0]
-    image.banks[bank][100] = u8(bank)
-  }
+// --- Bus cycles ---
 
-  expect checked_dump(image).0.evidence.remaining == [image.scheme]
+// What the checks and the deduction may add, including A15's further trials.
+const extra_cycles = 9000 + 4096
+
+fn expect_few_extra_cycles(scheme: Scheme) {
+  (_, meter) = checked_dump(random_image(scheme))
+
+  // Every mirror is read, and a fixed first bank is read in both of its places. A lone bank looks
+  // just like 32 copies behind a register, with one more as a save over the window. A first bank
+  // that's fixed looks like a lone one if the register is out of reach.
+  is_lone = scheme.banks == 1 or (scheme.fixed_bank == :first and is_out_of_reach(scheme))
+  banks = if is_lone or scheme.register?.past_end == :mirrored { 32 } else { scheme.banks }
+  var pages = banks + Int(scheme.fixed_bank == :first) + Int(is_lone or scheme.save is not none)
+
+  // That save takes two probes, since one that opens it at 8000 can't safely go on to write at
+  // 0000.
+  if is_lone and scheme.save is none { pages += 1 }
+  expect meter.reads + meter.writes + meter.resets < 2 * 8192 * pages + extra_cycles
 }
+
+test "finding the scheme adds few cycles to those that read the pages" (scheme: Scheme) {
+  set_time_limit(120s)
+  expect_few_extra_cycles(scheme)
+}
+
+test "a lone bank, which leaves the most schemes, is within that budget too" {
+  expect_few_extra_cycles(scheme.catalog[0])
+}
+
+test "a ROM with a little code in each bank takes just one more round of trials" {
+  image = boards.sparse_image()
+  reads = checked_dump(image).1.reads - checked_dump(random_image(image.scheme)).1.reads
+  expect reads < 4096 + 1000
+}
+
+test "a register that's out of reach costs no more cycles than a lone bank" {
+  (span, at) = each((scheme.Span.x2000, Region.x2000), (:x6000, :x6000))
+  register = Register { ..boards.by_data, at: span }
+  save = Save { at, gate: :always_open }
+  expect_few_extra_cycles(Scheme { banks: 4, fixed_bank: :first, register, save })
+}
+
+test "a quick dump skips the mirrors, and doesn't call itself complete" {
+  image = random_image(Scheme { ..boards.keyed, register: boards.mirrored })
+  (found, meter) = checked_dump(image, coverage: :simplest_scheme)
+  expect found.image == image and not found.evidence.is_complete()
+  expect found.evidence.remaining.map(scheme => scheme.banks) == [4, 8, 16, 32]
+  expect meter.reads < 2 * 8192 * 5 + extra_cycles
+}
+
+// --- Contacts that drop out ---
 
 // A dump over a dirty contact may stop, but the save survives. If it ends, it's right.
 fn expect_no_harm(image: Image, afterward: Cartridge, outcome: Dump?) {
@@ -240,15 +247,6 @@ fn expect_no_harm(image: Image, afterward: Cartridge, outcome: Dump?) {
   if outcome is some(found) {
     expect found.evidence.remaining.has(image.scheme)
     if not is_out_of_reach(image.scheme) { expect found.image == image }
-  }
-}
-
-// Dumps the cartridge once for each of its writes, with the pin open during just that one.
-fn try_on_each_write(image: Image, pin: bus.Pin) {
-  for write in 0..checked_dump(image).1.writes {
-    var glitchy = Glitchy(image, Dropout { pin, on: :write(write) })
-    outcome: Dump? = with Bus = edit glitchy { dump() } catch _ { none }
-    expect_no_harm(image, glitchy.inner, outcome)
   }
 }
 
@@ -263,130 +261,6 @@ test "a contact that seldom drops out ends the dump, or leaves it right" (
   var cartridge = Cartridge(image, Condition { dirt: [dirt], noise_seed: seed })
   outcome: Dump? = with Bus = edit cartridge { dump() } catch _ { none }
   expect_no_harm(image, cartridge, outcome)
-}
-
-// The runs that write. A restore begins with a dump.
-type Writing = dump | peek
-
-// Returns whether the run ended without a failure. No scheme has a save where the peek writes.
-fn finishes(run: Writing) -> Bool {
-  match run {
-    :dump => _ = dump() catch _ { return false }
-    :peek => _ = peek(request_for("8000 C000=03")) catch _ { return false }
-  }
-
-  true
-}
-
-fn padded_rom(scheme: Scheme, fills: [Fill], has_vectors: Bool, seed: Int) -> Image {
-  var image = padded_image(scheme, fills, seed: seed)
-  if has_vectors {
-    for edit bank in image.banks {
-      bank[0x1ffa..].copy_from([0x10, 0xe0, 0x08, 0xe0, 0x00, 0xe0])
-    }
-  }
-
-  image
-}
-
-// At this rate, 256 trials miss the pin about one time in four.
-test "however a ROM is padded, any slightly dirty pin is noticed before the first write" (
-  scheme: Scheme,
-  fills: List<Fill>,
-  has_vectors: Bool,
-  seed: Int,
-) {
-  set_time_limit(120s)
-  (image, run) = (padded_rom(scheme, fills, has_vectors, seed), each(Writing.all))
-  for pin in bus.pins {
-    condition = Condition { dirt: [Dirt { pin, percent: 0.5 }], noise_seed: seed }
-    var cartridge = Cartridge(image, condition)
-    expect not with Bus = edit cartridge { finishes(run) }
-    expect cartridge.meter.writes == 0
-  }
-}
-
-// Counts each pin's trials: the reads before the first write that its dropout would have changed.
-type Tally { inner: Cartridge, trials: List<Int> = List.filled(bus.pins.size, 0) }
-
-fn read_at_reset(image: Image, address: u16, pull: bus.Pull) -> u8 {
-  page = image.scheme.page_at(scheme.Latches {}, bus.region_of(address))
-    else return pull.applied_to(0, undriven: 0xff)
-  image.bytes(page)[address % bus.page_size]
-}
-
-Tally is Bus {
-  fn read(edit self, address: u16, waits: Waits, pull: bus.Pull) -> u8 {
-    byte = with Bus = edit @inner { Bus.read(address, waits, pull) }
-    if @inner.meter.writes > 0 { return byte }
-    for i, pin in bus.pins {
-      if_open = match pin {
-        :address(bit) => read_at_reset(@inner.image, address | (u16(1) << bit), pull)
-        :data(bit) => pull.applied_to(byte, undriven: u8(1) << bit)
-      }
-
-      if if_open != byte { @trials[i] += 1 }
-    }
-
-    byte
-  }
-
-  fn write(edit self, address: u16, value: u8) {
-    with Bus = edit @inner { Bus.write(address, value) }
-  }
-
-  fn reset(edit self) {
-    with Bus = edit @inner { Bus.reset() }
-  }
-}
-
-// No number of runs could show odds this long, so they're worked out from the trials.
-test "0.5% dirt on any pin gets as far as a write in under one run in a billion" (
-  scheme: Scheme,
-  fills: List<Fill>,
-  has_vectors: Bool,
-  run: Writing,
-  seed: Int,
-) {
-  set_time_limit(120s)
-  var tally = Tally { inner: Cartridge(padded_rom(scheme, fills, has_vectors, seed)) }
-  expect with Bus = edit tally { finishes(run) }
-  for trials in tally.trials { expect F64(0.995).pow(F64(trials)) < 1e-9 }
-}
-
-// This is the worst luck that a dirty contact can have: it spoils the two reads of every byte
-// alike.
-test "a pin that passes the check and then stays open is noticed before the first write" (
-  scheme: Scheme,
-  fills: List<Fill>,
-  run: Writing,
-  seed: Int,
-) {
-  set_time_limit(120s)
-  image = padded_image(scheme, fills, seed: seed)
-  var checked = Cartridge(image)
-  with Bus = edit checked { contacts.check(:writing) }
-  for pin in bus.pins {
-    var glitchy = Glitchy(image, Dropout { pin, on: :run(checked.meter.reads, length: 1_000_000) })
-    expect not with Bus = edit glitchy { finishes(run) }
-    expect glitchy.inner.meter.writes == 0
-  }
-}
-
-test "a dirty A14 that passes the check is noticed before the first write" {
-  scheme = Scheme {
-    banks: 4,
-    fixed_bank: :last,
-    register: Register { ..boards.mirrored, at: :x4000 },
-    save: Save { at: :x4000, gate: :always_open },
-  }
-
-  // This noise once carried a write for 0000 onto the save.
-  condition = Condition { dirt: [Dirt { pin: :address(14), percent: 0.04 }], noise_seed: 4373 }
-  image = random_image(scheme)
-  var cartridge = Cartridge(image, condition)
-  with Bus = edit cartridge { expect dump() fails reader.Unsteady { .. } }
-  expect cartridge.meter.writes == 0 and cartridge.image == image
 }
 
 // Dumps a cartridge whose A8 is dirty enough to do harm, and clean enough to be overlooked.
@@ -405,16 +279,13 @@ test "padding that two dropouts bring doesn't take the place of a byte of code" 
   try_with_dirty_a8(boards.sparse_image(), noise_seed: 9128)
 }
 
-test "two dropouts on the one byte that shows a pin don't spare it its trials" {
-  var image = random_image(boards.plain)
-  for edit bank in image.banks { bank.fill(0xff) }
-  image.banks[1][0x1fff] = 0x42
-
-  // This noise lets A0 through the check, and then spoils both of the first look's reads of FFFE.
-  condition = Condition { dirt: [Dirt { pin: :address(0), percent: 0.8 }], noise_seed: 53397 }
-  var cartridge = Cartridge(image, condition)
-  with Bus = edit cartridge { expect dump() fails contacts.Fault.suspect([:address(0)]) }
-  expect cartridge.meter.writes == 0
+// Dumps the cartridge once for each of its writes, with the pin open during just that one.
+fn try_on_each_write(image: Image, pin: bus.Pin) {
+  for write in 0..checked_dump(image).1.writes {
+    var glitchy = Glitchy(image, Dropout { pin, on: :write(write) })
+    outcome: Dump? = with Bus = edit glitchy { dump() } catch _ { none }
+    expect_no_harm(image, glitchy.inner, outcome)
+  }
 }
 
 test "no dropout during a write gets past the register's gate" {
@@ -435,62 +306,4 @@ test "no garbled write hides the save, or swaps a bank for one that looks like i
   image =
     look_alike_image(boards.keyed, [(false, false), (true, true), (true, false), (false, true)])
   try_on_each_write(image, each(:address(15), :data(0)))
-}
-
-// Dumps with small chips allowed. No such dump writes anything, whether or not it ends.
-fn small_chip_dump(
-  image: Image,
-  condition: Condition,
-  coverage: Coverage = :every_scheme,
-) -> Dump? {
-  var cartridge = Cartridge(image, condition)
-  outcome: Dump? = with Bus = edit cartridge { dump(coverage, allows_small_chip: true) } catch _ {
-    none
-  }
-
-  expect cartridge.meter.writes == 0 and cartridge.image == image
-  outcome
-}
-
-test "a dead pin that passes for a small chip is named, and doesn't rule out the real scheme" (
-  scheme: Scheme,
-  rom_waits: Waits,
-  save_waits: Waits,
-  coverage: Coverage,
-  seed: Int,
-) {
-  set_time_limit(120s)
-  dirt = Dirt { pin: :address(12), percent: 100.0 }
-  condition = Condition { rom_waits, save_waits, dirt: [dirt], noise_seed: seed }
-  found =
-    small_chip_dump(random_image(scheme, seed), condition, coverage) else panic("it was refused")
-  expect found.unchecked_pins == [dirt.pin] and found.evidence.remaining.has(scheme)
-}
-
-test "a slightly dirty pin is noticed on a small chip too, however it's padded" {
-  set_time_limit(120s)
-  image = boards.repeating(padded_image(boards.keyed, [each(Fill.stub, :full)]), 0x1000)
-  expect small_chip_dump(image, Condition {}) is not none
-  for pin in bus.pins[..12] {
-    expect small_chip_dump(image, Condition { dirt: [Dirt { pin, percent: 0.5 }] }) is none
-  }
-}
-
-fn request_for(words: Str) -> Request {
-  parts = words.words().map(word => Text(word))
-  request.parse(parts[0], parts[1..])
-}
-
-test "a small chip's dump is spared A15's further trials" {
-  var small = Cartridge(boards.repeating(random_image(boards.keyed), 0x1000))
-  _ = with Bus = edit small { dump(allows_small_chip: true) }
-  expect small.meter.reads == 70276
-}
-
-test "a peek writes nothing over a dirty contact" {
-  (image, asked) = (random_image(boards.keyed), request_for("8000 2000=03"))
-  pin = bus.pins[each(0..24)]
-  var cartridge = Cartridge(image, Condition { dirt: [Dirt { pin, percent: each(10.0, 100.0) }] })
-  with Bus = edit cartridge { expect peek(asked) fails contacts.Fault(_) }
-  expect cartridge.meter.writes == 0
 }
