@@ -41,6 +41,38 @@ fn files_in(folder: Path) -> List<(Text, List<u8>)> {
 // Every write to this board's register would land on its save.
 const save_over_register = Scheme { ..boards.keyed, save: Save { at: :x2000, gate: :always_open } }
 
+test "the README's examples run as shown, one after another" with scenarios {
+  scenarios.run(main, autostart: false, () => {
+    expect run_command("make cart --seed 1") == CommandResult {}
+    stdout = """
+      Contacts  all passed
+      Speed     7 waits per read
+      ROM       32 KiB, CRC-32 3b3005ac
+      Save      8 KiB, CRC-32 bf1179bd
+
+      One scheme fits.
+      banks  fixed  register   loaded from   past the end  save
+      4      first  4000-5FFF  address pins  silent        2000-3FFF (key)
+
+      107,780 bus cycles, including 62 writes, took 779,726 ticks.
+
+      """
+    for out in ["dump", "before"] {
+      expect run_command("dump cart -o {out}") == CommandResult { stdout }
+    }
+
+    write_file("cart/save.bin", List.filled(bus.page_size, u8(0)))
+    restored = run_command("restore cart before -o backup")
+    expect restored.exit_code == 0
+    expect restored.stdout.contains("\nRestored the save, changing 8,163 bytes.\n")
+
+    expect run_command("peek cart 8000 4003=00") == CommandResult {
+      stdout: "8000  42 5D C0 00 09 28 CF 96 C2 AD AD 1A D7 37 75 B1\n",
+      stderr: "42,084 bus cycles, including 8 writes, took 303,378 ticks.\n",
+    }
+  })
+}
+
 // --- The cartridge's files ---
 
 const by_hand = `

@@ -43,16 +43,6 @@ test "a peek reads the slowest chip, and tells blank bytes from silence" with sc
   })
 }
 
-test "the README's peek runs as shown" with scenarios {
-  scenarios.run(main, autostart: false, () => {
-    expect run_command("make cart --seed 1") == CommandResult {}
-    expect run_command("peek cart 8000 4003=00") == CommandResult {
-      stdout: "8000  42 5D C0 00 09 28 CF 96 C2 AD AD 1A D7 37 75 B1\n",
-      stderr: "42,084 bus cycles, including 8 writes, took 303,378 ticks.\n",
-    }
-  })
-}
-
 // --- Wrong arguments ---
 
 test "a peek quotes a wrong argument ahead of wrong files, and before any bus cycle"
