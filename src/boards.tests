@@ -15,6 +15,9 @@ pub const keyed = Scheme {
   save: Save { at: :x6000, gate: :key },
 }
 
+// Every write to this board's register would land on its save.
+pub const save_over_register = Scheme { ..keyed, save: Save { ..open_save, at: :x2000 } }
+
 pub const plain = Scheme { banks: 2, fixed_bank: :last, register: none, save: none }
 pub const ungated = Scheme { ..plain, save: open_save }
 pub const lone = Scheme { banks: 1, fixed_bank: :first, register: none, save: none }

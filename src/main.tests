@@ -3,7 +3,7 @@
 import file_details
 import sim
 import server/scenarios { CommandResult, read_file, read_file_bytes, run_command, write_file }
-import ./boards
+import ./boards { save_over_register }
 import ./image { Image }
 import ./scheme { Register, Save, Scheme }
 import ./sim/cartridge { Condition, Dirt }
@@ -37,9 +37,6 @@ fn refusal(exit_code: u8, message: Str) -> CommandResult {
 fn files_in(folder: Path) -> List<(Text, List<u8>)> {
   io.list_names(folder).map(name => (name, io.read("{folder}/{name}")))
 }
-
-// Every write to this board's register would land on its save.
-const save_over_register = Scheme { ..boards.keyed, save: Save { at: :x2000, gate: :always_open } }
 
 test "the README's examples run as shown, one after another" with scenarios {
   scenarios.run(main, autostart: false, () => {

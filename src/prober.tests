@@ -51,7 +51,7 @@ test "any board is identified and read, and keeps its save" (
 }
 
 test "a register that shares the save's addresses is left alone" {
-  scheme = Scheme { ..boards.keyed, save: Save { at: :x2000, gate: :always_open } }
+  scheme = boards.save_over_register
   image = random_image(scheme)
   (found, _) = checked_dump(image)
   expect found.image.banks == [image.banks[0], image.banks[3]] and found.image.save == image.save

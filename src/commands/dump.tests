@@ -1,6 +1,6 @@
 import json
 import server/scenarios { CommandResult, read_file, read_file_bytes, run_command }
-import /src/boards
+import /src/boards { save_over_register }
 import /src/description { Description }
 import /src/scheme { Register, Save, Scheme }
 import /src/sim/cartridge { Condition, Dirt }
